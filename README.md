@@ -1,0 +1,3 @@
+# styles
+
+Turns typed style objects into shared CSS classes of one declaration each.

@@ -1,0 +1,18 @@
+test number_css {
+  0, "px"       => "0px"
+  100, "px"     => "100px"
+  1.50, "rem"   => "1.5rem"
+  -0.0001, "em" => "-0.0001em"
+}
+
+test "each unit is written as CSS writes it" {
+  lengths: List<Length> = [:px(1), :rem(2), :em(3), :percent(4), :vw(5), :vh(6)]
+  expect lengths.map(length => length.css()).join(" ") == "1px 2rem 3em 4% 5vw 6vh"
+
+  offsets: List<Offset> = [:px(-1), :rem(2), :em(3), :percent(4), :vw(5), :vh(6), :auto]
+  expect offsets.map(offset => offset.css()).join(" ") == "-1px 2rem 3em 4% 5vw 6vh auto"
+}
+
+test "a number loses nothing when it's written" (number: Number) {
+  expect Number.read(number_css(number)) == number
+}
