@@ -2,10 +2,12 @@
 
 pub module
 
+import ./css/cascade
 import ./css/lengths
 import ./css/longhands
 import ./css/properties
 
+pub type Style = cascade.Style
 pub type Property = properties.Property
 pub type Longhand = longhands.Longhand
 
