@@ -3,6 +3,7 @@
 pub module
 
 import ./css/cascade
+import ./css/conditions
 import ./css/lengths
 import ./css/longhands
 import ./css/properties
@@ -10,6 +11,8 @@ import ./css/properties
 pub type Style = cascade.Style
 pub type Property = properties.Property
 pub type Longhand = longhands.Longhand
+pub type Condition = conditions.Condition
+pub type Width = conditions.Width
 
 pub type Number = lengths.Number
 pub type Amount = lengths.Amount

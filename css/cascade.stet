@@ -1,25 +1,25 @@
 // Decides which declarations are left when styles are combined.
+import ./conditions { Condition }
+import ./declarations { Slot }
 import ./longhands { Longhand }
 import ./properties { Property, expand }
 
-// A style has one value at most for each longhand, so there's nothing left for a browser to settle.
-pub type Style { values: Map<Longhand, Text> }
+// A style has one value at most for each longhand under each condition.
+pub type Style { values: Map<Slot, Text> }
 
 Style is Equal
 
 // Makes a style. Where two properties overlap, the later one wins.
 pub fn Style.of(properties: [Property]) -> Style {
-  var values = Map<Longhand, Text>()
-  for declaration in properties.flat_map(expand) {
-    values[declaration.longhand] = declaration.value
-  }
+  var values = Map<Slot, Text>()
+  for declaration in properties.flat_map(expand) { values[declaration.slot] = declaration.value }
 
   Style { values }
 }
 
 // Returns this style with another on top of it.
 pub fn Style.then(take self, later: Style) -> Style {
-  for longhand, value in later.values { @values[longhand] = value }
+  for slot, value in later.values { @values[slot] = value }
   self
 }
 
@@ -30,5 +30,7 @@ pub fn Style.combine(styles: [Style]) -> Style {
   combined
 }
 
-// Returns the value that the style gives a longhand, as CSS writes it.
-pub fn Style.get(self, longhand: Longhand) -> Str? { try @values.get(longhand) }
+// Returns the value that the style gives a longhand under exactly this condition, as CSS writes it.
+pub fn Style.get(self, longhand: Longhand, condition: Condition = Condition {}) -> Str? {
+  try @values.get(Slot { condition, longhand })
+}

@@ -30,3 +30,35 @@ test "combining styles is the same as writing their properties in a row" (
 ) {
   expect Style.combine(lists.map(list => Style.of(list))) == Style.of(lists.flat_map(list => list))
 }
+
+test "a shorthand meets its part under a variant" {
+  part = Style.of([:hover([:margin_top(:px(1))])])
+  whole = Style.of([:hover([:margin(:px(8))])])
+  expect part.then(whole) == whole
+  expect whole.then(part).get(:margin_top, Condition { hover: true }) == "1px"
+}
+
+test "a declaration doesn't override one under another condition" {
+  style = Style.of([:hover([:margin_top(:px(1))])]).then(all_sides)
+  expect style.get(:margin_top, Condition { hover: true }) == "1px"
+  expect style.get(:margin_top) == "8px"
+}
+
+test "a condition is the same however it's nested" {
+  inner: List<Property> = [:margin_top(:px(1))]
+  expect Style.of([:hover([:from_width(600, inner)])])
+    == Style.of([:from_width(600, [:hover(inner)])])
+  expect Style.of([:hover([:focus([:hover(inner)])])]) == Style.of([:focus([:hover(inner)])])
+  expect Style.of([:from_width(9, [:from_width(5, inner)])]) == Style.of([:from_width(9, inner)])
+  expect Style.of([:below_width(5, [:below_width(9, inner)])]) == Style.of([:below_width(5, inner)])
+  expect Style.of([:from_width(0, inner)]) == Style.of(inner)
+}
+
+test "a variant that no screen fits sets nothing" {
+  inner: List<Property> = [:margin_top(:px(1))]
+  expect Style.of([:from_width(600, [:below_width(600, inner)])]) == Style.of([])
+  expect Style.of([:below_width(0, inner)]) == Style.of([])
+
+  narrow = Style.of([:from_width(600, [:below_width(601, inner)])])
+  expect narrow.get(:margin_top, Condition { from_width: 600, below_width: 601 }) == "1px"
+}

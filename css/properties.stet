@@ -1,9 +1,15 @@
 // What an author writes, and the longhands that it stands for.
-import ./declarations { Declaration }
+import ./conditions { Condition, Width, both }
+import ./declarations { Declaration, Slot }
 import ./lengths { Length, Offset }
 import ./longhands { Longhand }
 
 pub type Property =
+  // Variants, whose properties only apply under a condition. They can be nested.
+  | hover(List<Property>)
+  | focus(List<Property>)
+  | from_width(Width, List<Property>)
+  | below_width(Width, List<Property>)
   // Spacing. The _x shorthands set the left and right, and the _y ones the top and bottom.
   | margin(Offset)
   | margin_x(Offset)
@@ -25,6 +31,11 @@ const paddings: List<Longhand> = [:padding_top, :padding_right, :padding_bottom,
 
 pub fn expand(property: Property) -> List<Declaration> {
   match property {
+    :hover(inner) => only_when(Condition { hover: true }, inner)
+    :focus(inner) => only_when(Condition { focus: true }, inner)
+    :from_width(width, inner) => only_when(Condition { from_width: width }, inner)
+    :below_width(width, inner) => only_when(Condition { below_width: width }, inner)
+
     :margin(offset) => set(margins, offset.css())
     :margin_x(offset) => set([:margin_left, :margin_right], offset.css())
     :margin_y(offset) => set([:margin_top, :margin_bottom], offset.css())
@@ -43,5 +54,14 @@ pub fn expand(property: Property) -> List<Declaration> {
 }
 
 fn set(longhands: [Longhand], value: Str) -> List<Declaration> {
-  longhands.map(longhand => Declaration { longhand, value })
+  longhands.map(longhand => Declaration { slot: Slot { condition: Condition {}, longhand }, value })
+}
+
+// Leaves out what applies to no screen. That's not a mistake, since a list with width variants of
+// its own can be reused inside another.
+fn only_when(outer: Condition, properties: [Property]) -> List<Declaration> {
+  properties.flat_map(expand).filter_map(inner => {
+    condition = try both(outer, inner.slot.condition)
+    Declaration { slot: Slot { condition, longhand: inner.slot.longhand }, value: inner.value }
+  })
 }

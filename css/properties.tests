@@ -1,5 +1,5 @@
 fn written(property: Property) -> Text {
-  expand(property).map(part => "{part.longhand.css()}: {part.value}").join("; ")
+  expand(property).map(part => "{part.slot.longhand.css()}: {part.value}").join("; ")
 }
 
 // Spacing

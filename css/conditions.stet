@@ -1,0 +1,25 @@
+// When a declaration applies.
+
+// A screen's width in CSS pixels.
+pub type Width = Int where it >= 0
+
+// A condition holds when all of its parts do, so the default one always holds. The widths include
+// from_width but not below_width, so that two ranges can meet with no gap or overlap.
+pub data Condition {
+  hover: Bool = false,
+  focus: Bool = false,
+  from_width: Width = 0,
+  below_width: Width? = none,
+}
+
+// Returns the condition that holds when both of these do, or none if no screen fits both.
+pub fn both(a: Condition, b: Condition) -> Condition? {
+  from_width = max(a.from_width, b.from_width)
+  below_width = match (a.below_width, b.below_width) {
+    (some(first), some(second)) => some(min(first, second))
+    else => a.below_width else b.below_width
+  }
+
+  if below_width is some(end) and end <= from_width { return none }
+  Condition { hover: a.hover or b.hover, focus: a.focus or b.focus, from_width, below_width }
+}
