@@ -1,3 +1,3 @@
-# styles
+# atomcss
 
 Turns typed style objects into shared CSS classes of one declaration each.
