@@ -4,12 +4,17 @@ pub module
 
 import ./css/cascade
 import ./css/conditions
+import ./css/declarations
 import ./css/lengths
 import ./css/longhands
 import ./css/properties
+import ./css/sheets
 
+pub type Sheet = sheets.Sheet
 pub type Style = cascade.Style
 pub type Property = properties.Property
+pub type Declaration = declarations.Declaration
+pub type Slot = declarations.Slot
 pub type Longhand = longhands.Longhand
 pub type Condition = conditions.Condition
 pub type Width = conditions.Width

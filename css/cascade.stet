@@ -1,6 +1,6 @@
 // Decides which declarations are left when styles are combined.
 import ./conditions { Condition }
-import ./declarations { Slot }
+import ./declarations { Declaration, Slot, sheet_order }
 import ./longhands { Longhand }
 import ./properties { Property, expand }
 
@@ -33,4 +33,11 @@ pub fn Style.combine(styles: [Style]) -> Style {
 // Returns the value that the style gives a longhand under exactly this condition, as CSS writes it.
 pub fn Style.get(self, longhand: Longhand, condition: Condition = Condition {}) -> Str? {
   try @values.get(Slot { condition, longhand })
+}
+
+// Returns the style's declarations, in the order that their rules have in any sheet.
+pub fn Style.declarations(self) -> List<Declaration> {
+  var declarations = @values.map((slot, value) => Declaration { slot, value })
+  declarations.sort_by(sheet_order)
+  declarations
 }

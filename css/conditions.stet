@@ -23,3 +23,16 @@ pub fn both(a: Condition, b: Condition) -> Condition? {
   if below_width is some(end) and end <= from_width { return none }
   Condition { hover: a.hover or b.hover, focus: a.focus or b.focus, from_width, below_width }
 }
+
+// Of two conditions that hold, the one with the greater key wins. The states have to come first,
+// since a browser prefers a selector with more of them wherever it is in the sheet. The widths are
+// ordered so that a range wins over any range that contains it.
+pub fn precedence(condition: Condition) -> (Bool, Bool, Int, Bool, Int) {
+  (has_end, end) = if condition.below_width is some(width) {
+    (true, Int(width))
+  } else {
+    (false, 0)
+  }
+
+  (condition.focus, condition.hover, condition.from_width, has_end, -end)
+}

@@ -1,0 +1,82 @@
+import atomcss { Property, Sheet, Style }
+
+test "elements share classes, and what was overridden gets no rule" {
+  base = Style.of([:margin_y(:px(8))])
+  var sheet = Sheet()
+  first = sheet.register(Style.of([:margin_top(:px(1))]).then(base))
+  second = sheet.register(base.then(Style.of([:margin_bottom(:auto)])))
+
+  expect first == "s-margin_top-8px s-margin_bottom-8px"
+  expect second == "s-margin_top-8px s-margin_bottom-auto"
+  expect sheet.css() == """
+    .s-margin_top-8px \{ margin-top: 8px }
+    .s-margin_bottom-8px \{ margin-bottom: 8px }
+    .s-margin_bottom-auto \{ margin-bottom: auto }
+
+    """
+}
+
+test "an empty style has no classes and no rules" {
+  var sheet = Sheet()
+  expect sheet.register(Style.of([])) == ""
+  expect sheet.css() == ""
+}
+
+test "rules come in order of precedence, whatever order they were written in" {
+  top: List<Property> = [:margin_top(:px(1))]
+  var sheet = Sheet()
+  _ = sheet.register(Style.of([
+    :focus([:hover(top)]),
+    :focus(top),
+    :from_width(600, [:hover(top)]),
+    :hover(top),
+    :from_width(1000, top),
+    :from_width(600, [:below_width(1000, top), :margin_y(:px(1))]),
+    :below_width(600, top),
+    :below_width(1000, top),
+    :margin_top(:px(1)),
+  ]))
+
+  expect sheet.css() == """
+    .s-margin_top-1px \{ margin-top: 1px }
+    @media (width < 1000px) \{
+      .sb1000-margin_top-1px \{ margin-top: 1px }
+    }
+    @media (width < 600px) \{
+      .sb600-margin_top-1px \{ margin-top: 1px }
+    }
+    @media (width >= 600px) \{
+      .sw600-margin_top-1px \{ margin-top: 1px }
+      .sw600-margin_bottom-1px \{ margin-bottom: 1px }
+    }
+    @media (width >= 600px) and (width < 1000px) \{
+      .sw600b1000-margin_top-1px \{ margin-top: 1px }
+    }
+    @media (width >= 1000px) \{
+      .sw1000-margin_top-1px \{ margin-top: 1px }
+    }
+    .sh-margin_top-1px:hover \{ margin-top: 1px }
+    @media (width >= 600px) \{
+      .shw600-margin_top-1px:hover \{ margin-top: 1px }
+    }
+    .sf-margin_top-1px:focus \{ margin-top: 1px }
+    .shf-margin_top-1px:hover:focus \{ margin-top: 1px }
+
+    """
+}
+
+test "the order of registration changes no class list and no sheet" (lists: List<List<Property>>) {
+  components = lists.map(list => Style.of(list))
+  var forward = Sheet(), backward = Sheet()
+  classes = components.map(style => forward.register(style))
+  expect components.reversed().map(style => backward.register(style)) == classes.reversed()
+  expect forward.css() == backward.css()
+}
+
+test "merging sheets is the same as registering in one" (a: List<Property>, b: List<Property>) {
+  var whole = Sheet(), first = Sheet(), second = Sheet()
+  expect first.register(Style.of(a)) == whole.register(Style.of(a))
+  expect second.register(Style.of(b)) == whole.register(Style.of(b))
+  second.merge(first)
+  expect second.css() == whole.css()
+}
