@@ -1,0 +1,175 @@
+// Checks what a visitor would see. A small browser reads only the sheet's text and an element's
+// class list, and a model reads only what the author wrote. Neither calls the package.
+import atomcss { Offset, Property, Sheet, Style }
+import random
+
+data Screen { width: Int, hover: Bool, focus: Bool }
+
+// What the author wrote
+
+type Variant = hover | focus | from(Size) | below(Size)
+type Target = margin | margin_x | margin_y | margin_top | margin_left
+data Line { variants: List<Variant>, target: Target, pixels: u8 }
+
+table sides_of(target: Target) -> Str {
+  :margin      => "margin-top margin-right margin-bottom margin-left"
+  :margin_x    => "margin-left margin-right"
+  :margin_y    => "margin-top margin-bottom"
+  :margin_top  => "margin-top"
+  :margin_left => "margin-left"
+}
+
+fn holds(variant: Variant, screen: Screen) -> Bool {
+  match variant {
+    :hover => screen.hover
+    :focus => screen.focus
+    :from(width) => screen.width >= width
+    :below(width) => screen.width < width
+  }
+}
+
+// This follows the list in README.md.
+fn strength(line: Line) -> (Int, Int, Int) {
+  var state = 0, from = 0, below = Int.max_value()
+  if line.variants.has(:hover) { state += 1 }
+  if line.variants.has(:focus) { state += 2 }
+  for variant in line.variants {
+    if variant is :from(width) { from = max(from, width) }
+    if variant is :below(width) { below = min(below, width) }
+  }
+
+  (state, from, -below)
+}
+
+fn intended(lines: [Line], screen: Screen) -> Map<Text, Text> {
+  var look = Map<Text, Text>()
+  for line in lines.sorted_by(strength) {  // The sort is stable, so the last of equals wins.
+    if not line.variants.all(variant => holds(variant, screen)) { continue }
+    for side in sides_of(line.target).words() { look[side] = "{line.pixels}px" }
+  }
+
+  look
+}
+
+// What a browser shows
+
+data Rule { media: Text, class: Text, states: List<Text>, property: Text, value: Text }
+
+fn parse_sheet(css: Str) -> List<Rule> {
+  var rules = List<Rule>(), media = ""
+  for line in css.lines() {
+    if line.strip_prefix("@media ") is some(query) {
+      media = query.trim_suffix(" \{")
+    } else if line == "}" {
+      media = ""
+    } else {
+      [selector, "\{", property, value, "}"] = line.words().list() else panic("not a rule: {line}")
+      parts = selector.trim_prefix(".").split(':').map(part => Text(part))
+      states = copy parts[1..]
+      rules.push(Rule {
+        media,
+        class: parts[0],
+        states,
+        property: property.trim_suffix(":"),
+        value,
+      })
+    }
+  }
+
+  rules
+}
+
+fn media_holds(media: Str, screen: Screen) -> Bool {
+  media == "" or media.split_text(" and ").all(feature => {
+    ["(width", operator, length] = feature.words().list() else panic("not a query: {media}")
+    width = length.trim_suffix("px)").to_int() else panic("not a width: {length}")
+    match operator {
+      ">=" => screen.width >= width
+      "<" => screen.width < width
+      else => panic("not an operator: {operator}")
+    }
+  })
+}
+
+fn state_holds(state: Str, screen: Screen) -> Bool {
+  (state == "hover" and screen.hover) or (state == "focus" and screen.focus)
+}
+
+// A more specific selector wins, and then a later rule.
+fn shown(rules: [Rule], classes: Str, screen: Screen) -> Map<Text, Text> {
+  var look = Map<Text, Text>()
+  for rule in rules
+      .filter(rule => classes.words().has(rule.class))
+      .sorted_by(rule => rule.states.size) {
+    if media_holds(rule.media, screen) and rule.states.all(state => state_holds(state, screen)) {
+      look[rule.property] = rule.value
+    }
+  }
+
+  look
+}
+
+// Random pages, made from few enough values that lines often collide
+
+fn random_line(edit rng: random.Rng) -> Line {
+  variants: List<Variant> = [
+    :hover,
+    :focus,
+    :from(0),
+    :from(90),
+    :from(600),
+    :below(600),
+    :below(1000),
+  ]
+  Line {
+    variants: List.filled_by(rng.below(4), _ => variants[rng.below(variants.size)]),
+    target: Target.all[rng.below(Target.all.size)],
+    pixels: u8(rng.below(3)),
+  }
+}
+
+fn to_property(line: Line) -> Property {
+  offset: Offset = :px(atomcss.Number(line.pixels))
+  var property: Property = match line.target {
+    :margin => :margin(offset)
+    :margin_x => :margin_x(offset)
+    :margin_y => :margin_y(offset)
+    :margin_top => :margin_top(offset)
+    :margin_left => :margin_left(offset)
+  }
+
+  for variant in line.variants {
+    property = match variant {
+      :hover => :hover([property])
+      :focus => :focus([property])
+      :from(width) => :from_width(width, [property])
+      :below(width) => :below_width(width, [property])
+    }
+  }
+
+  property
+}
+
+test "every element looks as its author meant, on every screen" (seed: u64) {
+  var rng = random.new(seed), sheet = Sheet(), elements = List<(List<Line>, Text)>()
+  for _ in 0..4 {
+    parts = List.filled_by(3, _ => List.filled_by(rng.below(5), _ => random_line(edit rng)))
+    style = Style.combine(parts.map(lines => Style.of(lines.map(to_property))))
+    elements.push((parts.flat_map(lines => lines), sheet.register(style)))
+  }
+
+  rules = parse_sheet(sheet.css())
+  for (lines, classes) in elements {
+    for width in [0, 89, 90, 599, 600, 999, 1000] {
+      for (hover, focus) in [(false, false), (true, false), (false, true), (true, true)] {
+        screen = Screen { width, hover, focus }
+        expect shown(rules, classes, screen) == intended(lines, screen)
+      }
+    }
+  }
+
+  // Each class that was handed out has one rule, and no two rules say the same thing.
+  used = Set.of(elements.flat_map(((_, classes)) => classes.words().map(class => Text(class))))
+  expect rules.map(rule => rule.class).sorted() == used.keys().sorted()
+  expect Set.of(rules.map(rule => Rule { ..rule, class: "" })).size == rules.size
+}
