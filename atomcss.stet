@@ -7,6 +7,7 @@ import ./css/conditions
 import ./css/declarations
 import ./css/lengths
 import ./css/longhands
+import ./css/paint
 import ./css/properties
 import ./css/sheets
 
@@ -23,3 +24,11 @@ pub type Number = lengths.Number
 pub type Amount = lengths.Amount
 pub type Length = lengths.Length
 pub type Offset = lengths.Offset
+pub type Fraction = lengths.Fraction
+pub type Thickness = lengths.Thickness
+pub type Distance = lengths.Distance
+
+pub type Color = paint.Color
+pub type Rgb = paint.Rgb
+pub type LineStyle = paint.LineStyle
+pub type Shadow = paint.Shadow

@@ -62,3 +62,12 @@ test "a variant that no screen fits sets nothing" {
   narrow = Style.of([:from_width(600, [:below_width(601, inner)])])
   expect narrow.get(:margin_top, Condition { from_width: 600, below_width: 601 }) == "1px"
 }
+
+test "shorthands that cross override only where they meet" {
+  colors = Style.of([:border_color(:hex(0xff0000))])
+  top_line = Style.of([:border_top(:px(2), :solid, :hex(0x0000ff))])
+  expect colors.then(top_line).get(:border_top_color) == "#0000ff"
+  expect colors.then(top_line).get(:border_left_color) == "#ff0000"
+  expect top_line.then(colors).get(:border_top_color) == "#ff0000"
+  expect top_line.then(colors).get(:border_top_width) == "2px"
+}

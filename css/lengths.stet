@@ -4,6 +4,7 @@
 // Decimals are exact, so equal numbers are always written alike, and none is infinite or NaN.
 pub type Number = Decimal(4)
 pub type Amount = Number where it >= 0
+pub type Fraction = Number where 0 <= it <= 1
 
 // A length that can't be negative, such as a padding.
 pub type Length = px(Amount) | rem(Amount) | em(Amount) | percent(Amount) | vw(Amount) | vh(Amount)
@@ -17,6 +18,10 @@ pub type Offset =
   | vw(Number)
   | vh(Number)
   | auto
+
+// These two are for lines, shadows and the like, where CSS accepts no percentage.
+pub type Thickness = px(Amount) | rem(Amount) | em(Amount)
+pub type Distance = px(Number) | rem(Number) | em(Number)
 
 pub fn number_css(number: Number, unit: Str = "") -> Text {
   number.text().without_trailing_zeros() + unit
@@ -42,5 +47,21 @@ pub fn Offset.css(self) -> Text {
     :vw(n) => number_css(n, "vw")
     :vh(n) => number_css(n, "vh")
     :auto => "auto"
+  }
+}
+
+pub fn Thickness.css(self) -> Text {
+  match self {
+    :px(n) => number_css(n, "px")
+    :rem(n) => number_css(n, "rem")
+    :em(n) => number_css(n, "em")
+  }
+}
+
+pub fn Distance.css(self) -> Text {
+  match self {
+    :px(n) => number_css(n, "px")
+    :rem(n) => number_css(n, "rem")
+    :em(n) => number_css(n, "em")
   }
 }

@@ -11,5 +11,29 @@ pub type Longhand =
   | padding_right
   | padding_bottom
   | padding_left
+  | color
+  | background_color
+  | opacity
+  | box_shadow
+  | border_top_width
+  | border_right_width
+  | border_bottom_width
+  | border_left_width
+  | border_top_style
+  | border_right_style
+  | border_bottom_style
+  | border_left_style
+  | border_top_color
+  | border_right_color
+  | border_bottom_color
+  | border_left_color
+  | border_top_left_radius
+  | border_top_right_radius
+  | border_bottom_right_radius
+  | border_bottom_left_radius
+  | outline_width
+  | outline_style
+  | outline_color
+  | outline_offset
 
 pub fn Longhand.css(self) -> Text { @name.replace("_", "-") }

@@ -1,8 +1,9 @@
 // What an author writes, and the longhands that it stands for.
 import ./conditions { Condition, Width, both }
 import ./declarations { Declaration, Slot }
-import ./lengths { Length, Offset }
+import ./lengths { Distance, Fraction, Length, Offset, Thickness, number_css }
 import ./longhands { Longhand }
+import ./paint { Color, LineStyle, Shadow, shadows_css }
 
 pub type Property =
   // Variants, whose properties only apply under a condition. They can be nested.
@@ -25,9 +26,82 @@ pub type Property =
   | padding_right(Length)
   | padding_bottom(Length)
   | padding_left(Length)
+  // Colors
+  | color(Color)
+  | background_color(Color)
+  | opacity(Fraction)
+  | box_shadow(List<Shadow>)
+  // Borders and outlines. Here and below, none stands for CSS's `none`.
+  | border(Thickness, LineStyle?, Color)
+  | border_top(Thickness, LineStyle?, Color)
+  | border_right(Thickness, LineStyle?, Color)
+  | border_bottom(Thickness, LineStyle?, Color)
+  | border_left(Thickness, LineStyle?, Color)
+  | border_width(Thickness)
+  | border_top_width(Thickness)
+  | border_right_width(Thickness)
+  | border_bottom_width(Thickness)
+  | border_left_width(Thickness)
+  | border_style(LineStyle?)
+  | border_top_style(LineStyle?)
+  | border_right_style(LineStyle?)
+  | border_bottom_style(LineStyle?)
+  | border_left_style(LineStyle?)
+  | border_color(Color)
+  | border_top_color(Color)
+  | border_right_color(Color)
+  | border_bottom_color(Color)
+  | border_left_color(Color)
+  | border_radius(Length)
+  | border_top_left_radius(Length)
+  | border_top_right_radius(Length)
+  | border_bottom_right_radius(Length)
+  | border_bottom_left_radius(Length)
+  | outline(Thickness, LineStyle?, Color)
+  | outline_width(Thickness)
+  | outline_style(LineStyle?)
+  | outline_color(Color)
+  | outline_offset(Distance)
 
 const margins: List<Longhand> = [:margin_top, :margin_right, :margin_bottom, :margin_left]
 const paddings: List<Longhand> = [:padding_top, :padding_right, :padding_bottom, :padding_left]
+
+const corners: List<Longhand> = [
+  :border_top_left_radius,
+  :border_top_right_radius,
+  :border_bottom_right_radius,
+  :border_bottom_left_radius,
+]
+
+// The longhands of an outline, or of one side of a border.
+data Line { width: Longhand, style: Longhand, color: Longhand }
+
+const top_border = Line {
+  width: :border_top_width,
+  style: :border_top_style,
+  color: :border_top_color,
+}
+
+const right_border = Line {
+  width: :border_right_width,
+  style: :border_right_style,
+  color: :border_right_color,
+}
+
+const bottom_border = Line {
+  width: :border_bottom_width,
+  style: :border_bottom_style,
+  color: :border_bottom_color,
+}
+
+const left_border = Line {
+  width: :border_left_width,
+  style: :border_left_style,
+  color: :border_left_color,
+}
+
+const borders = [top_border, right_border, bottom_border, left_border]
+const outline = Line { width: :outline_width, style: :outline_style, color: :outline_color }
 
 pub fn expand(property: Property) -> List<Declaration> {
   match property {
@@ -50,12 +124,57 @@ pub fn expand(property: Property) -> List<Declaration> {
     :padding_right(length) => set([:padding_right], length.css())
     :padding_bottom(length) => set([:padding_bottom], length.css())
     :padding_left(length) => set([:padding_left], length.css())
+
+    :color(color) => set([:color], color.css())
+    :background_color(color) => set([:background_color], color.css())
+    :opacity(fraction) => set([:opacity], number_css(fraction))
+    :box_shadow(shadows) => set([:box_shadow], shadows_css(shadows))
+
+    :border(width, style, color) => borders.flat_map(side => set_line(side, width, style, color))
+    :border_top(width, style, color) => set_line(top_border, width, style, color)
+    :border_right(width, style, color) => set_line(right_border, width, style, color)
+    :border_bottom(width, style, color) => set_line(bottom_border, width, style, color)
+    :border_left(width, style, color) => set_line(left_border, width, style, color)
+    :border_width(width) => set(borders.map(side => side.width), width.css())
+    :border_top_width(width) => set([:border_top_width], width.css())
+    :border_right_width(width) => set([:border_right_width], width.css())
+    :border_bottom_width(width) => set([:border_bottom_width], width.css())
+    :border_left_width(width) => set([:border_left_width], width.css())
+    :border_style(style) => set(borders.map(side => side.style), keyword(style?.name))
+    :border_top_style(style) => set([:border_top_style], keyword(style?.name))
+    :border_right_style(style) => set([:border_right_style], keyword(style?.name))
+    :border_bottom_style(style) => set([:border_bottom_style], keyword(style?.name))
+    :border_left_style(style) => set([:border_left_style], keyword(style?.name))
+    :border_color(color) => set(borders.map(side => side.color), color.css())
+    :border_top_color(color) => set([:border_top_color], color.css())
+    :border_right_color(color) => set([:border_right_color], color.css())
+    :border_bottom_color(color) => set([:border_bottom_color], color.css())
+    :border_left_color(color) => set([:border_left_color], color.css())
+    :border_radius(length) => set(corners, length.css())
+    :border_top_left_radius(length) => set([:border_top_left_radius], length.css())
+    :border_top_right_radius(length) => set([:border_top_right_radius], length.css())
+    :border_bottom_right_radius(length) => set([:border_bottom_right_radius], length.css())
+    :border_bottom_left_radius(length) => set([:border_bottom_left_radius], length.css())
+    :outline(width, style, color) => set_line(outline, width, style, color)
+    :outline_width(width) => set([:outline_width], width.css())
+    :outline_style(style) => set([:outline_style], keyword(style?.name))
+    :outline_color(color) => set([:outline_color], color.css())
+    :outline_offset(distance) => set([:outline_offset], distance.css())
   }
 }
 
 fn set(longhands: [Longhand], value: Str) -> List<Declaration> {
   longhands.map(longhand => Declaration { slot: Slot { condition: Condition {}, longhand }, value })
 }
+
+fn set_line(line: Line, width: Thickness, style: LineStyle?, color: Color) -> List<Declaration> {
+  set([line.width], width.css())
+    + set([line.style], keyword(style?.name))
+    + set([line.color], color.css())
+}
+
+// Turns the name of a case, such as space_between, into its CSS keyword.
+fn keyword(name: Str?) -> Text { (name else "none").replace("_", "-") }
 
 // Leaves out what applies to no screen. That's not a mistake, since a list with width variants of
 // its own can be reused inside another.

@@ -19,3 +19,89 @@ test written {
   :padding_bottom(:px(1)) => "padding-bottom: 1px"
   :padding_left(:px(1))   => "padding-left: 1px"
 }
+
+// Colors, borders and outlines
+test written {
+  :color(:hex(1))                     => "color: #000001"
+  :background_color(:current)         => "background-color: currentcolor"
+  :opacity(0.5)                       => "opacity: 0.5"
+  :box_shadow([])                     => "box-shadow: none"
+  :border_top_width(:px(1))           => "border-top-width: 1px"
+  :border_right_width(:px(1))         => "border-right-width: 1px"
+  :border_bottom_width(:px(1))        => "border-bottom-width: 1px"
+  :border_left_width(:px(1))          => "border-left-width: 1px"
+  :border_top_style(:dashed)          => "border-top-style: dashed"
+  :border_right_style(:dashed)        => "border-right-style: dashed"
+  :border_bottom_style(:dashed)       => "border-bottom-style: dashed"
+  :border_left_style(:dashed)         => "border-left-style: dashed"
+  :border_top_color(:hex(1))          => "border-top-color: #000001"
+  :border_right_color(:hex(1))        => "border-right-color: #000001"
+  :border_bottom_color(:hex(1))       => "border-bottom-color: #000001"
+  :border_left_color(:hex(1))         => "border-left-color: #000001"
+  :border_top_left_radius(:px(1))     => "border-top-left-radius: 1px"
+  :border_top_right_radius(:px(1))    => "border-top-right-radius: 1px"
+  :border_bottom_right_radius(:px(1)) => "border-bottom-right-radius: 1px"
+  :border_bottom_left_radius(:px(1))  => "border-bottom-left-radius: 1px"
+  :outline_width(:px(1))              => "outline-width: 1px"
+  :outline_style(none)                => "outline-style: none"
+  :outline_color(:hex(1))             => "outline-color: #000001"
+  :outline_offset(:px(-1))            => "outline-offset: -1px"
+}
+
+fn is_short_for(shorthand: Property, parts: [Property]) -> Bool {
+  Set.of(expand(shorthand)) == Set.of(parts.flat_map(expand))
+}
+
+test "a line's shorthands set exactly their parts" (
+  w: Thickness,
+  s: LineStyle?,
+  c: Color,
+  r: Length,
+) {
+  expect is_short_for(:border(w, s, c), [:border_width(w), :border_style(s), :border_color(c)])
+  expect is_short_for(:border_top(w, s, c), [
+    :border_top_width(w),
+    :border_top_style(s),
+    :border_top_color(c),
+  ])
+  expect is_short_for(:border_right(w, s, c), [
+    :border_right_width(w),
+    :border_right_style(s),
+    :border_right_color(c),
+  ])
+  expect is_short_for(:border_bottom(w, s, c), [
+    :border_bottom_width(w),
+    :border_bottom_style(s),
+    :border_bottom_color(c),
+  ])
+  expect is_short_for(:border_left(w, s, c), [
+    :border_left_width(w),
+    :border_left_style(s),
+    :border_left_color(c),
+  ])
+  expect is_short_for(:border_width(w), [
+    :border_top_width(w),
+    :border_right_width(w),
+    :border_bottom_width(w),
+    :border_left_width(w),
+  ])
+  expect is_short_for(:border_style(s), [
+    :border_top_style(s),
+    :border_right_style(s),
+    :border_bottom_style(s),
+    :border_left_style(s),
+  ])
+  expect is_short_for(:border_color(c), [
+    :border_top_color(c),
+    :border_right_color(c),
+    :border_bottom_color(c),
+    :border_left_color(c),
+  ])
+  expect is_short_for(:border_radius(r), [
+    :border_top_left_radius(r),
+    :border_top_right_radius(r),
+    :border_bottom_right_radius(r),
+    :border_bottom_left_radius(r),
+  ])
+  expect is_short_for(:outline(w, s, c), [:outline_width(w), :outline_style(s), :outline_color(c)])
+}
