@@ -5,6 +5,7 @@ pub module
 import ./css/cascade
 import ./css/conditions
 import ./css/declarations
+import ./css/layout
 import ./css/lengths
 import ./css/longhands
 import ./css/paint
@@ -27,8 +28,19 @@ pub type Offset = lengths.Offset
 pub type Fraction = lengths.Fraction
 pub type Thickness = lengths.Thickness
 pub type Distance = lengths.Distance
+pub type Extent = lengths.Extent
 
 pub type Color = paint.Color
 pub type Rgb = paint.Rgb
 pub type LineStyle = paint.LineStyle
 pub type Shadow = paint.Shadow
+
+pub type Display = layout.Display
+pub type Position = layout.Position
+pub type BoxSizing = layout.BoxSizing
+pub type Overflow = layout.Overflow
+pub type FlexDirection = layout.FlexDirection
+pub type FlexWrap = layout.FlexWrap
+pub type Justify = layout.Justify
+pub type Align = layout.Align
+pub type Track = layout.Track

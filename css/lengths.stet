@@ -19,6 +19,19 @@ pub type Offset =
   | vh(Number)
   | auto
 
+// A width or a height.
+pub type Extent =
+  | px(Amount)
+  | rem(Amount)
+  | em(Amount)
+  | percent(Amount)
+  | vw(Amount)
+  | vh(Amount)
+  | auto
+  | min_content
+  | max_content
+  | fit_content
+
 // These two are for lines, shadows and the like, where CSS accepts no percentage.
 pub type Thickness = px(Amount) | rem(Amount) | em(Amount)
 pub type Distance = px(Number) | rem(Number) | em(Number)
@@ -47,6 +60,21 @@ pub fn Offset.css(self) -> Text {
     :vw(n) => number_css(n, "vw")
     :vh(n) => number_css(n, "vh")
     :auto => "auto"
+  }
+}
+
+pub fn Extent.css(self) -> Text {
+  match self {
+    :px(n) => number_css(n, "px")
+    :rem(n) => number_css(n, "rem")
+    :em(n) => number_css(n, "em")
+    :percent(n) => number_css(n, "%")
+    :vw(n) => number_css(n, "vw")
+    :vh(n) => number_css(n, "vh")
+    :auto => "auto"
+    :min_content => "min-content"
+    :max_content => "max-content"
+    :fit_content => "fit-content"
   }
 }
 

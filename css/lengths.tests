@@ -12,6 +12,9 @@ test "each unit is written as CSS writes it" {
   offsets: List<Offset> = [:px(-1), :rem(2), :em(3), :percent(4), :vw(5), :vh(6), :auto]
   expect offsets.map(offset => offset.css()).join(" ") == "-1px 2rem 3em 4% 5vw 6vh auto"
 
+  extents: List<Extent> = [:px(1), :rem(2), :em(3), :percent(4), :vw(5), :vh(6), :auto]
+  expect extents.map(extent => extent.css()).join(" ") == "1px 2rem 3em 4% 5vw 6vh auto"
+
   thicknesses: List<Thickness> = [:px(1), :rem(2), :em(3)]
   expect thicknesses.map(thickness => thickness.css()).join(" ") == "1px 2rem 3em"
 

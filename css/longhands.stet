@@ -35,5 +35,33 @@ pub type Longhand =
   | outline_style
   | outline_color
   | outline_offset
+  | display
+  | position
+  | top
+  | right
+  | bottom
+  | left
+  | z_index
+  | box_sizing
+  | width
+  | height
+  | min_width
+  | min_height
+  | max_width
+  | max_height
+  | overflow_x
+  | overflow_y
+  | flex_grow
+  | flex_shrink
+  | flex_basis
+  | flex_direction
+  | flex_wrap
+  | justify_content
+  | align_items
+  | align_self
+  | row_gap
+  | column_gap
+  | grid_template_columns
+  | grid_template_rows
 
 pub fn Longhand.css(self) -> Text { @name.replace("_", "-") }

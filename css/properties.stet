@@ -1,7 +1,11 @@
 // What an author writes, and the longhands that it stands for.
 import ./conditions { Condition, Width, both }
 import ./declarations { Declaration, Slot }
-import ./lengths { Distance, Fraction, Length, Offset, Thickness, number_css }
+import ./layout {
+  Align, BoxSizing, Display, FlexDirection, FlexWrap, Justify, Overflow, Position, Track,
+  tracks_css,
+}
+import ./lengths { Amount, Distance, Extent, Fraction, Length, Offset, Thickness, number_css }
 import ./longhands { Longhand }
 import ./paint { Color, LineStyle, Shadow, shadows_css }
 
@@ -62,6 +66,40 @@ pub type Property =
   | outline_style(LineStyle?)
   | outline_color(Color)
   | outline_offset(Distance)
+  // Boxes
+  | display(Display?)
+  | position(Position)
+  | inset(Offset)
+  | top(Offset)
+  | right(Offset)
+  | bottom(Offset)
+  | left(Offset)
+  | z_index(i32)
+  | box_sizing(BoxSizing)
+  | width(Extent)
+  | height(Extent)
+  | min_width(Extent)
+  | min_height(Extent)
+  | max_width(Length?)
+  | max_height(Length?)
+  | overflow(Overflow)
+  | overflow_x(Overflow)
+  | overflow_y(Overflow)
+  // Flexbox and grid
+  | flex(Amount, Amount, Extent)  // The grow, the shrink and the basis
+  | flex_grow(Amount)
+  | flex_shrink(Amount)
+  | flex_basis(Extent)
+  | flex_direction(FlexDirection)
+  | flex_wrap(FlexWrap)
+  | justify_content(Justify)
+  | align_items(Align)
+  | align_self(Align)
+  | gap(Length)
+  | row_gap(Length)
+  | column_gap(Length)
+  | grid_template_columns(List<Track>)
+  | grid_template_rows(List<Track>)
 
 const margins: List<Longhand> = [:margin_top, :margin_right, :margin_bottom, :margin_left]
 const paddings: List<Longhand> = [:padding_top, :padding_right, :padding_bottom, :padding_left]
@@ -160,6 +198,42 @@ pub fn expand(property: Property) -> List<Declaration> {
     :outline_style(style) => set([:outline_style], keyword(style?.name))
     :outline_color(color) => set([:outline_color], color.css())
     :outline_offset(distance) => set([:outline_offset], distance.css())
+
+    :display(display) => set([:display], keyword(display?.name))
+    :position(position) => set([:position], keyword(position.name))
+    :inset(offset) => set([:top, :right, :bottom, :left], offset.css())
+    :top(offset) => set([:top], offset.css())
+    :right(offset) => set([:right], offset.css())
+    :bottom(offset) => set([:bottom], offset.css())
+    :left(offset) => set([:left], offset.css())
+    :z_index(level) => set([:z_index], "{level}")
+    :box_sizing(sizing) => set([:box_sizing], keyword(sizing.name))
+    :width(extent) => set([:width], extent.css())
+    :height(extent) => set([:height], extent.css())
+    :min_width(extent) => set([:min_width], extent.css())
+    :min_height(extent) => set([:min_height], extent.css())
+    :max_width(length) => set([:max_width], length?.css() else "none")
+    :max_height(length) => set([:max_height], length?.css() else "none")
+    :overflow(overflow) => set([:overflow_x, :overflow_y], keyword(overflow.name))
+    :overflow_x(overflow) => set([:overflow_x], keyword(overflow.name))
+    :overflow_y(overflow) => set([:overflow_y], keyword(overflow.name))
+
+    :flex(grow, shrink, basis) => set([:flex_grow], number_css(grow))
+      + set([:flex_shrink], number_css(shrink))
+      + set([:flex_basis], basis.css())
+    :flex_grow(share) => set([:flex_grow], number_css(share))
+    :flex_shrink(share) => set([:flex_shrink], number_css(share))
+    :flex_basis(extent) => set([:flex_basis], extent.css())
+    :flex_direction(direction) => set([:flex_direction], keyword(direction.name))
+    :flex_wrap(wrapping) => set([:flex_wrap], keyword(wrapping.name))
+    :justify_content(justify) => set([:justify_content], keyword(justify.name))
+    :align_items(align) => set([:align_items], keyword(align.name))
+    :align_self(align) => set([:align_self], keyword(align.name))
+    :gap(length) => set([:row_gap, :column_gap], length.css())
+    :row_gap(length) => set([:row_gap], length.css())
+    :column_gap(length) => set([:column_gap], length.css())
+    :grid_template_columns(tracks) => set([:grid_template_columns], tracks_css(tracks))
+    :grid_template_rows(tracks) => set([:grid_template_rows], tracks_css(tracks))
   }
 }
 

@@ -105,3 +105,44 @@ test "a line's shorthands set exactly their parts" (
   ])
   expect is_short_for(:outline(w, s, c), [:outline_width(w), :outline_style(s), :outline_color(c)])
 }
+
+// Boxes
+test written {
+  :display(:inline_flex)    => "display: inline-flex"
+  :position(:sticky)        => "position: sticky"
+  :top(:px(1))              => "top: 1px"
+  :right(:px(1))            => "right: 1px"
+  :bottom(:px(1))           => "bottom: 1px"
+  :left(:px(1))             => "left: 1px"
+  :z_index(-1)              => "z-index: -1"
+  :box_sizing(:border_box)  => "box-sizing: border-box"
+  :width(:fit_content)      => "width: fit-content"
+  :height(:px(1))           => "height: 1px"
+  :min_width(:min_content)  => "min-width: min-content"
+  :min_height(:max_content) => "min-height: max-content"
+  :max_width(:px(1))        => "max-width: 1px"
+  :max_height(none)         => "max-height: none"
+  :overflow_x(:clip)        => "overflow-x: clip"
+  :overflow_y(:auto)        => "overflow-y: auto"
+  :display(none)            => "display: none"
+  :inset(:px(0))            => "top: 0px; right: 0px; bottom: 0px; left: 0px"
+  :overflow(:hidden)        => "overflow-x: hidden; overflow-y: hidden"
+}
+
+// Flexbox and grid
+test written {
+  :flex_grow(2)                    => "flex-grow: 2"
+  :flex_shrink(2)                  => "flex-shrink: 2"
+  :flex_basis(:px(1))              => "flex-basis: 1px"
+  :flex_direction(:row_reverse)    => "flex-direction: row-reverse"
+  :flex_wrap(:wrap)                => "flex-wrap: wrap"
+  :justify_content(:space_between) => "justify-content: space-between"
+  :align_items(:center)            => "align-items: center"
+  :align_self(:flex_end)           => "align-self: flex-end"
+  :row_gap(:px(1))                 => "row-gap: 1px"
+  :column_gap(:px(1))              => "column-gap: 1px"
+  :grid_template_columns([:length(:px(9)), :fr(1.5), :auto]) => "grid-template-columns: 9px 1.5fr auto"
+  :grid_template_rows([])          => "grid-template-rows: none"
+  :flex(1, 0, :percent(0))         => "flex-grow: 1; flex-shrink: 0; flex-basis: 0%"
+  :gap(:px(1))                     => "row-gap: 1px; column-gap: 1px"
+}
