@@ -11,6 +11,7 @@ import ./css/longhands
 import ./css/paint
 import ./css/properties
 import ./css/sheets
+import ./css/typography
 
 pub type Sheet = sheets.Sheet
 pub type Style = cascade.Style
@@ -44,3 +45,13 @@ pub type FlexWrap = layout.FlexWrap
 pub type Justify = layout.Justify
 pub type Align = layout.Align
 pub type Track = layout.Track
+
+pub type Font = typography.Font
+pub type Fonts = typography.Fonts
+pub type FontWeight = typography.FontWeight
+pub type FontStyle = typography.FontStyle
+pub type TextAlign = typography.TextAlign
+pub type TextLine = typography.TextLine
+pub type TextTransform = typography.TextTransform
+pub type WhiteSpace = typography.WhiteSpace
+pub type Cursor = typography.Cursor

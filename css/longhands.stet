@@ -63,5 +63,16 @@ pub type Longhand =
   | column_gap
   | grid_template_columns
   | grid_template_rows
+  | font_family
+  | font_size
+  | font_weight
+  | font_style
+  | line_height
+  | letter_spacing
+  | text_align
+  | text_decoration_line
+  | text_transform
+  | white_space
+  | cursor
 
 pub fn Longhand.css(self) -> Text { @name.replace("_", "-") }

@@ -8,6 +8,9 @@ import ./layout {
 import ./lengths { Amount, Distance, Extent, Fraction, Length, Offset, Thickness, number_css }
 import ./longhands { Longhand }
 import ./paint { Color, LineStyle, Shadow, shadows_css }
+import ./typography {
+  Cursor, FontStyle, FontWeight, Fonts, TextAlign, TextLine, TextTransform, WhiteSpace,
+}
 
 pub type Property =
   // Variants, whose properties only apply under a condition. They can be nested.
@@ -100,6 +103,18 @@ pub type Property =
   | column_gap(Length)
   | grid_template_columns(List<Track>)
   | grid_template_rows(List<Track>)
+  // Text and the pointer
+  | font_family(Fonts)
+  | font_size(Length)
+  | font_weight(FontWeight)
+  | font_style(FontStyle)
+  | line_height(Amount)  // A multiple of the font size
+  | letter_spacing(Distance)
+  | text_align(TextAlign)
+  | text_decoration_line(TextLine?)
+  | text_transform(TextTransform?)
+  | white_space(WhiteSpace)
+  | cursor(Cursor)
 
 const margins: List<Longhand> = [:margin_top, :margin_right, :margin_bottom, :margin_left]
 const paddings: List<Longhand> = [:padding_top, :padding_right, :padding_bottom, :padding_left]
@@ -234,6 +249,18 @@ pub fn expand(property: Property) -> List<Declaration> {
     :column_gap(length) => set([:column_gap], length.css())
     :grid_template_columns(tracks) => set([:grid_template_columns], tracks_css(tracks))
     :grid_template_rows(tracks) => set([:grid_template_rows], tracks_css(tracks))
+
+    :font_family(fonts) => set([:font_family], fonts.map(font => font.css()).join(", "))
+    :font_size(length) => set([:font_size], length.css())
+    :font_weight(weight) => set([:font_weight], "{weight}")
+    :font_style(style) => set([:font_style], keyword(style.name))
+    :line_height(multiple) => set([:line_height], number_css(multiple))
+    :letter_spacing(distance) => set([:letter_spacing], distance.css())
+    :text_align(align) => set([:text_align], keyword(align.name))
+    :text_decoration_line(line) => set([:text_decoration_line], keyword(line?.name))
+    :text_transform(transform) => set([:text_transform], keyword(transform?.name))
+    :white_space(spacing) => set([:white_space], keyword(spacing.name))
+    :cursor(cursor) => set([:cursor], keyword(cursor.name))
   }
 }
 

@@ -146,3 +146,19 @@ test written {
   :flex(1, 0, :percent(0))         => "flex-grow: 1; flex-shrink: 0; flex-basis: 0%"
   :gap(:px(1))                     => "row-gap: 1px; column-gap: 1px"
 }
+
+// Text and the pointer
+test written {
+  :font_family([:serif, :sans_serif, :monospace, :cursive]) => "font-family: serif, sans-serif, monospace, cursive"
+  :font_size(:px(1))                                        => "font-size: 1px"
+  :font_weight(700)                                         => "font-weight: 700"
+  :font_style(:italic)                                      => "font-style: italic"
+  :line_height(1.5)                                         => "line-height: 1.5"
+  :letter_spacing(:px(1))                                   => "letter-spacing: 1px"
+  :text_align(:center)                                      => "text-align: center"
+  :text_decoration_line(:line_through)                      => "text-decoration-line: line-through"
+  :text_transform(:uppercase)                               => "text-transform: uppercase"
+  :white_space(:pre_wrap)                                   => "white-space: pre-wrap"
+  :cursor(:not_allowed)                                     => "cursor: not-allowed"
+  :font_family([:named("serif"), :system_ui])               => `font-family: "serif", system-ui`
+}
