@@ -10,6 +10,7 @@ import ./css/lengths
 import ./css/longhands
 import ./css/paint
 import ./css/properties
+import ./css/raw_values
 import ./css/sheets
 import ./css/typography
 
@@ -55,3 +56,5 @@ pub type TextLine = typography.TextLine
 pub type TextTransform = typography.TextTransform
 pub type WhiteSpace = typography.WhiteSpace
 pub type Cursor = typography.Cursor
+
+pub type RawValue = raw_values.RawValue

@@ -71,3 +71,10 @@ test "shorthands that cross override only where they meet" {
   expect top_line.then(colors).get(:border_top_color) == "#ff0000"
   expect top_line.then(colors).get(:border_top_width) == "2px"
 }
+
+test "a raw value is combined like a typed one" {
+  raw = Style.of([:raw(:margin_top, "calc(1px + 1em)")])
+  expect margins(all_sides.then(raw)) == "calc(1px + 1em) 8px 8px 8px"
+  expect raw.then(all_sides) == all_sides
+  expect Style.of([:raw(:margin_top, " 1px ")]) == top
+}

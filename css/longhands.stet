@@ -74,5 +74,62 @@ pub type Longhand =
   | text_transform
   | white_space
   | cursor
+  // The rest have no typed property, and are set by `:raw`.
+  | background_image
+  | background_position
+  | background_size
+  | background_repeat
+  | background_clip
+  | filter
+  | backdrop_filter
+  | clip_path
+  | transform
+  | transform_origin
+  | transition_property
+  | transition_duration
+  | transition_timing_function
+  | transition_delay
+  | visibility
+  | aspect_ratio
+  | object_fit
+  | object_position
+  | float
+  | clear
+  | order
+  | align_content
+  | justify_items
+  | justify_self
+  | grid_template_areas
+  | grid_auto_flow
+  | grid_auto_columns
+  | grid_auto_rows
+  | grid_column_start
+  | grid_column_end
+  | grid_row_start
+  | grid_row_end
+  | vertical_align
+  | text_indent
+  | text_overflow
+  | text_shadow
+  | text_decoration_color
+  | text_decoration_style
+  | text_decoration_thickness
+  | text_underline_offset
+  | overflow_wrap
+  | word_break
+  | list_style_type
+  | list_style_position
+  | border_collapse
+  | border_spacing
+  | table_layout
+  | appearance
+  | accent_color
+  | caret_color
+  | pointer_events
+  | user_select
+  | resize
+  | fill
+  | stroke
+  | stroke_width
 
 pub fn Longhand.css(self) -> Text { @name.replace("_", "-") }

@@ -8,6 +8,7 @@ import ./layout {
 import ./lengths { Amount, Distance, Extent, Fraction, Length, Offset, Thickness, number_css }
 import ./longhands { Longhand }
 import ./paint { Color, LineStyle, Shadow, shadows_css }
+import ./raw_values { RawValue }
 import ./typography {
   Cursor, FontStyle, FontWeight, Fonts, TextAlign, TextLine, TextTransform, WhiteSpace,
 }
@@ -115,6 +116,8 @@ pub type Property =
   | text_transform(TextTransform?)
   | white_space(WhiteSpace)
   | cursor(Cursor)
+  // Any longhand, with a value that the types above can't express
+  | raw(Longhand, RawValue)
 
 const margins: List<Longhand> = [:margin_top, :margin_right, :margin_bottom, :margin_left]
 const paddings: List<Longhand> = [:padding_top, :padding_right, :padding_bottom, :padding_left]
@@ -261,6 +264,8 @@ pub fn expand(property: Property) -> List<Declaration> {
     :text_transform(transform) => set([:text_transform], keyword(transform?.name))
     :white_space(spacing) => set([:white_space], keyword(spacing.name))
     :cursor(cursor) => set([:cursor], keyword(cursor.name))
+
+    :raw(longhand, value) => set([longhand], value.trim())
   }
 }
 

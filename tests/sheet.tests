@@ -1,4 +1,4 @@
-import atomcss { Property, Sheet, Style }
+import atomcss { Property, RawValue, Sheet, Style }
 
 test "elements share classes, and what was overridden gets no rule" {
   base = Style.of([:margin_y(:px(8))])
@@ -79,4 +79,13 @@ test "merging sheets is the same as registering in one" (a: List<Property>, b: L
   expect second.register(Style.of(b)) == whole.register(Style.of(b))
   second.merge(first)
   expect second.css() == whole.css()
+}
+
+test "text from outside is tested before it becomes a value" {
+  expect RawValue.of("red } body \{ display: none") is none
+
+  image = RawValue.of(`url("a b.png")`) else panic("refused")
+  var sheet = Sheet()
+  class = sheet.register(Style.of([:raw(:background_image, image)]))
+  expect sheet.css() == ".{class} \{ background-image: url(\"a b.png\") }\n"
 }
