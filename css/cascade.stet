@@ -10,28 +10,44 @@ pub type Style { values: Map<Slot, Text> }
 Style is Equal
 
 // Makes a style. Where two properties overlap, the later one wins.
-pub fn Style.of(properties: [Property]) -> Style {
+pub fn Style.of(properties: [Property]) -> Style { resolve(properties.flat_map(expand)) }
+
+fn resolve(declarations: [Declaration]) -> Style {
+  claim every slot: Slot { result.value_of(slot) == last_value(declarations, slot) }
+
   var values = Map<Slot, Text>()
-  for declaration in properties.flat_map(expand) { values[declaration.slot] = declaration.value }
+  for at, declaration in declarations {
+    invariant every slot: Slot { values.get(slot) == last_value(declarations[..at], slot) }
+
+    values[declaration.slot] = declaration.value
+  }
 
   Style { values }
 }
 
 // Returns this style with another on top of it.
 pub fn Style.then(take self, later: Style) -> Style {
+  claim every slot: Slot {
+    result.value_of(slot) == (later.value_of(slot) else (old self).value_of(slot))
+  }
+
   for slot, value in later.values { @values[slot] = value }
   self
 }
 
 // Combines styles in order, so that the last one wins.
 pub fn Style.combine(styles: [Style]) -> Style {
-  var combined = Style.of([])
+  claim every slot: Slot { result.value_of(slot) == last_to_set(styles, slot) }
+
+  var combined = Style { values: Map() }
   for style in styles { combined = combined.then(style) }
   combined
 }
 
 // Returns the value that the style gives a longhand under exactly this condition, as CSS writes it.
 pub fn Style.get(self, longhand: Longhand, condition: Condition = Condition {}) -> Str? {
+  claim result == @value_of(Slot { condition, longhand })
+
   try @values.get(Slot { condition, longhand })
 }
 
@@ -40,4 +56,22 @@ pub fn Style.declarations(self) -> List<Declaration> {
   var declarations = @values.map((slot, value) => Declaration { slot, value })
   declarations.sort_by(sheet_order)
   declarations
+}
+
+pub spec fn Style.value_of(self, slot: Slot) -> Text? { @values.get(slot) }
+
+// The value of the last declaration for a slot.
+spec fn last_value(declarations: [Declaration], slot: Slot) -> Text? {
+  last = try declarations.last()
+  if last.slot == slot {
+    last.value
+  } else {
+    last_value(declarations[..declarations.size - 1], slot)
+  }
+}
+
+// The value from the last style that sets a slot.
+spec fn last_to_set(styles: [Style], slot: Slot) -> Text? {
+  last = try styles.last()
+  last.value_of(slot) else last_to_set(styles[..styles.size - 1], slot)
 }

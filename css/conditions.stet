@@ -14,6 +14,10 @@ pub data Condition {
 
 // Returns the condition that holds when both of these do, or none if no screen fits both.
 pub fn both(a: Condition, b: Condition) -> Condition? {
+  claim every screen: Screen {
+    (result is some(joint) and holds(joint, screen)) == (holds(a, screen) and holds(b, screen))
+  }
+
   from_width = max(a.from_width, b.from_width)
   below_width = match (a.below_width, b.below_width) {
     (some(first), some(second)) => some(min(first, second))
@@ -35,4 +39,14 @@ pub fn precedence(condition: Condition) -> (Bool, Bool, Int, Bool, Int) {
   }
 
   (condition.focus, condition.hover, condition.from_width, has_end, -end)
+}
+
+// A screen, and the state of one element on it.
+spec data Screen { width: Width, hover: Bool, focus: Bool }
+
+spec fn holds(condition: Condition, screen: Screen) -> Bool {
+  (screen.hover or not condition.hover)
+    and (screen.focus or not condition.focus)
+    and screen.width >= condition.from_width
+    and not (condition.below_width is some(end) and screen.width >= end)
 }
