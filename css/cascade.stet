@@ -1,6 +1,6 @@
 // Decides which declarations are left when styles are combined.
 import ./conditions { Condition }
-import ./declarations { Declaration, Slot, sheet_order }
+import ./declarations { Declaration, Slot, is_in_sheet_order, sheet_order }
 import ./longhands { Longhand }
 import ./properties { Property, expand }
 
@@ -53,12 +53,19 @@ pub fn Style.get(self, longhand: Longhand, condition: Condition = Condition {}) 
 
 // Returns the style's declarations, in the order that their rules have in any sheet.
 pub fn Style.declarations(self) -> List<Declaration> {
+  claim every declaration: Declaration { result.has(declaration) == @sets(declaration) }
+  claim is_in_sheet_order(result)
+
   var declarations = @values.map((slot, value) => Declaration { slot, value })
   declarations.sort_by(sheet_order)
   declarations
 }
 
 pub spec fn Style.value_of(self, slot: Slot) -> Text? { @values.get(slot) }
+
+pub spec fn Style.sets(self, declaration: Declaration) -> Bool {
+  @value_of(declaration.slot) == declaration.value
+}
 
 // The value of the last declaration for a slot.
 spec fn last_value(declarations: [Declaration], slot: Slot) -> Text? {

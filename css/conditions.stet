@@ -41,6 +41,13 @@ pub fn precedence(condition: Condition) -> (Bool, Bool, Int, Bool, Int) {
   (condition.focus, condition.hover, condition.from_width, has_end, -end)
 }
 
+// A variant never loses to the style or variant that it's nested in.
+pub proof fn nesting_never_weakens(outer: Condition, inner: Condition) {
+  claim if both(outer, inner) is some(nested) {
+    nested == outer or precedence(nested) > precedence(outer)
+  }
+}
+
 // A screen, and the state of one element on it.
 spec data Screen { width: Width, hover: Bool, focus: Bool }
 

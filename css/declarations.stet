@@ -13,3 +13,11 @@ pub data Declaration { slot: Slot, value: Text }
 pub fn sheet_order(declaration: Declaration) -> ((Bool, Bool, Int, Bool, Int), Int, Str) {
   (precedence(declaration.slot.condition), Int(declaration.slot.longhand), declaration.value)
 }
+
+pub spec fn is_in_sheet_order(declarations: [Declaration]) -> Bool {
+  declarations.strictly_sorted((a, b) => sheet_order(a) < sheet_order(b))
+}
+
+pub proof fn only_equals_tie(a: Declaration, b: Declaration) {
+  claim (sheet_order(a) == sheet_order(b)) == (a == b)
+}
