@@ -1,0 +1,45 @@
+// Lemmas for the proof that different declarations have different names.
+part of class_names
+
+// The first two hyphens divide a name into its three parts.
+proof fn name_splits(declaration: Declaration) {
+  spec slot = declaration.slot
+  spec rest = slot.longhand.name.bytes + ['-'] + spelled_value(declaration.value.bytes)
+  claim spelled_name(declaration).cut('-')
+    == (['s'] + spelled_condition(slot.condition), some(rest))
+  claim rest.cut('-') == (slot.longhand.name.bytes, some(spelled_value(declaration.value.bytes)))
+
+  cut_join(['s'] + spelled_condition(slot.condition), '-', rest)
+  cut_join(slot.longhand.name.bytes, '-', spelled_value(declaration.value.bytes))
+}
+
+proof fn conditions_differ(a: Condition, b: Condition) {
+  claim if spelled_condition(a) == spelled_condition(b) { a == b }
+
+  widths_differ(a, b)
+}
+
+proof fn widths_differ(a: Condition, b: Condition) {
+  claim if spelled_widths(a) == spelled_widths(b) {
+    a.from_width == b.from_width and a.below_width == b.below_width
+  }
+
+  cut_join(spelled_from(a.from_width), 'b', decimal(a.below_width else 0))
+  cut_join(spelled_from(b.from_width), 'b', decimal(b.below_width else 0))
+  distinct_ints_print_differently(a.from_width, b.from_width)
+  distinct_ints_print_differently(a.below_width else 0, b.below_width else 0)
+}
+
+proof fn longhands_differ(a: Longhand, b: Longhand) {
+  claim if a.name == b.name { a == b }
+}
+
+proof fn values_differ(a: [u8], b: [u8]) {
+  claim if spelled_value(a) == spelled_value(b) { a == b }
+
+  if a.size > 0 and b.size > 0 {
+    codec.hex_round_trip([a[0]])
+    codec.hex_round_trip([b[0]])
+    values_differ(a[1..], b[1..])
+  }
+}
