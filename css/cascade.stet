@@ -16,11 +16,7 @@ fn resolve(declarations: [Declaration]) -> Style {
   claim every slot: Slot { result.value_of(slot) == last_value(declarations, slot) }
 
   var values = Map<Slot, Text>()
-  for at, declaration in declarations {
-    invariant every slot: Slot { values.get(slot) == last_value(declarations[..at], slot) }
-
-    values[declaration.slot] = declaration.value
-  }
+  for declaration in declarations { values[declaration.slot] = declaration.value }
 
   Style { values }
 }

@@ -35,9 +35,7 @@ fn escape(value: Str) -> Text {
   claim result.bytes == spelled_value(value.bytes)
 
   var escaped = ""
-  for at, byte in value.bytes {
-    invariant escaped.bytes == spelled_value(value.bytes[..at])
-
+  for byte in value.bytes {
     if byte is 'a'..='z' | '0'..='9' | '-' {
       escaped.push(byte)
     } else {

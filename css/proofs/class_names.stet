@@ -10,7 +10,6 @@ proof fn name_splits(declaration: Declaration) {
   claim rest.cut('-') == (slot.longhand.name.bytes, some(spelled_value(declaration.value.bytes)))
 
   cut_join(['s'] + spelled_condition(slot.condition), '-', rest)
-  cut_join(slot.longhand.name.bytes, '-', spelled_value(declaration.value.bytes))
 }
 
 proof fn conditions_differ(a: Condition, b: Condition) {
@@ -23,11 +22,6 @@ proof fn widths_differ(a: Condition, b: Condition) {
   claim if spelled_widths(a) == spelled_widths(b) {
     a.from_width == b.from_width and a.below_width == b.below_width
   }
-
-  cut_join(spelled_from(a.from_width), 'b', decimal(a.below_width else 0))
-  cut_join(spelled_from(b.from_width), 'b', decimal(b.below_width else 0))
-  distinct_ints_print_differently(a.from_width, b.from_width)
-  distinct_ints_print_differently(a.below_width else 0, b.below_width else 0)
 }
 
 proof fn longhands_differ(a: Longhand, b: Longhand) {
