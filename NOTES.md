@@ -10,3 +10,11 @@
 4. My element looks the same whatever else is registered, and in whatever order.
 5. The sheet has one rule for each class that was handed out, and no others.
 6. No value can break out of its rule and change other elements.
+
+## Other rules
+- Declarations are equal if their CSS is written alike. Numbers and colors have one spelling each, so `:hex(0xff0000)` and `:rgb(255, 0, 0)` share a class. `0px` and `0rem` don't, and a raw value is only trimmed.
+- A class name spells out its declaration, so it's the same in every sheet and run. That makes it longer than a hash. It has only lower-case letters, digits, `-` and `_`, and begins with `s`.
+- A variant that no screen fits, such as `:below_width(400, …)` inside `:from_width(600, …)`, sets nothing. `:from_width(0, …)` is the same as no variant.
+- A raw value can't be blank, or have a backslash, `<`, or a character below U+0020. Outside quotes, it can't have `;`, braces, `!`, a comment or an unmatched bracket. So a data URL has to be quoted.
+- There are no logical properties, such as `margin-inline-start`, because the side that they override depends on the page's direction.
+- Variants are expanded by recursion, with no limit on their depth. Nesting many thousands of them can run out of stack, which panics.

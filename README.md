@@ -1,3 +1,78 @@
 # atomcss
 
-Turns typed style objects into shared CSS classes of one declaration each.
+Turns typed styles into shared CSS classes of one declaration each. You combine styles in order, and the last one wins, wherever its rules land in the sheet. You get a class list for each element, and one sheet with no repeated rules.
+
+Add the package to your program with `stet add DIR local/atomcss`, where DIR is this folder.
+
+```stet
+import local/atomcss { Sheet, Style }
+
+const button = Style.of([
+  :margin_y(:px(8)),
+  :hover([:color(:hex(0x1d4ed8))]),
+  :from_width(600, [:font_size(:rem(2))]),
+])
+
+const flush = Style.of([:margin_top(:px(0))])
+
+fn main() {
+  var sheet = Sheet()
+  classes = sheet.register(button.then(flush))
+  Console.print(classes)
+  Console.print(sheet.css())
+}
+```
+```text
+s-margin_top-0px s-margin_bottom-8px sw600-font_size-2rem sh-color-_231d4ed8
+.s-margin_top-0px { margin-top: 0px }
+.s-margin_bottom-8px { margin-bottom: 8px }
+@media (width >= 600px) {
+  .sw600-font_size-2rem { font-size: 2rem }
+}
+.sh-color-_231d4ed8:hover { color: #1d4ed8 }
+```
+
+[demo/main.stet](demo/main.stet) writes a whole page and its sheet. Build it with `stet build demo/main.stet -o tmp/demo`, run `tmp/demo tmp/plans`, and open tmp/plans/index.html.
+
+| Call | What it does |
+|-|-|
+| `Style.of(properties)` | Makes a style. Where two properties overlap, the later one wins. |
+| `a.then(b)`, `Style.combine([a, b, c])` | Combines styles, so that the last one wins. |
+| `style.get(:margin_top)`, `style.declarations()` | Shows what's left after overrides. `get` takes a `Condition` too. |
+| `sheet.register(style)` | Adds the style's rules, and returns the text for a `class` attribute. |
+| `sheet.merge(other)` | Adds the rules of a sheet that was filled separately. |
+| `sheet.css()`, `sheet.rules()` | Returns the sheet, as text or as declarations. |
+
+Give each element one class list, and each page one sheet. If you join two lists, or link two sheets, the browser's order decides again. Combine the styles or merge the sheets instead.
+
+## Properties
+[css/properties.stet](css/properties.stet) lists them. They have CSS's names, with underscores.
+
+- **Shorthands** are `margin` and `padding` (with `_x` and `_y`), `border` (whole, by side, or by width, style or color), `border_radius`, `outline`, `inset`, `overflow`, `flex` and `gap`.
+- **Values** are typed, so `:padding(:auto)` and `:padding(:px(-1))` don't compile. Numbers are decimals with up to four places, and `Number(n)` makes one from an Int. CSS's `none` is `none`, as in `:display(none)`.
+- **Other values** go in `:raw(:width, "calc(100% - 2rem)")`, which takes any longhand in [css/longhands.stet](css/longhands.stet). Its text can't leave its declaration or be `!important`, but you have to see that it suits the property. Text that could leave is a compile error or a panic, so pass outside text through `RawValue.of`, which returns none for it. A raw value can still name any URL.
+
+## Variants
+`:hover`, `:focus`, `:from_width` and `:below_width` each hold a list of properties, and can be nested. `:from_width(600, …)` includes 600px, and `:below_width(600, …)` doesn't.
+
+The order of combining only decides between declarations under the same condition, so a later plain color leaves an earlier hover color in place. When different conditions hold at once, the first of these that tells them apart decides:
+
+1. Hover and focus together beat focus, which beats hover, which beats neither.
+2. The larger `from_width` wins.
+3. The smaller `below_width` wins, and any beats none.
+
+## What's proved
+- `then` and `combine` give each longhand, under each condition, its value from the last style that sets it. Nothing else is added or lost. The same goes for the declarations within one style, once they're expanded.
+- Two declarations have the same class name exactly when their condition, longhand and value text are the same.
+- A class list has the classes of just its style's declarations, and doesn't depend on the sheet.
+- `rules` lists each declaration that was registered or merged, once, and no others.
+- The sheet's text doesn't depend on the order of registration, and an element's rules are in the same order whatever else is registered.
+- The condition that's made from two nested ones holds exactly when both do, and never has a lower precedence than the outer one.
+
+## What's only tested
+- Expanding shorthands and nested variants, and writing values as CSS.
+- Writing the rules as text, and the precedence above. A small model of a browser reads the sheets of random pages, and has to show what their authors wrote. No real browser is used.
+- That font names and raw values stay inside their declarations.
+- Size: test/large_site.stet makes two sheets, each of 50,000 elements and 150,000 rules, in about a second.
+
+A number's range and a raw value's text are checked at run time, unless the compiler can settle them.
