@@ -1,22 +1,35 @@
 // Checks what a visitor would see. A small browser reads only the sheet's text and an element's
 // class list, and a model reads only what the author wrote. Neither calls the package.
-import atomcss { Offset, Property, Sheet, Style }
+import atomcss { Offset, Property, RawValue, Shadow, Sheet, Style }
 import random
+import ./reader { Rule, parse_sheet }
 
 data Screen { width: Int, hover: Bool, focus: Bool }
 
 // What the author wrote
 
 type Variant = hover | focus | from(Size) | below(Size)
-type Target = margin | margin_x | margin_y | margin_top | margin_left
-data Line { variants: List<Variant>, target: Target, pixels: u8 }
+type Target = margin | margin_x | margin_y | margin_top | margin_left | fonts | shadows | image
+data Line { variants: List<Variant>, target: Target, number: u8 }
 
-table sides_of(target: Target) -> Str {
+table properties_of(target: Target) -> Str {
   :margin      => "margin-top margin-right margin-bottom margin-left"
   :margin_x    => "margin-left margin-right"
   :margin_y    => "margin-top margin-bottom"
   :margin_top  => "margin-top"
   :margin_left => "margin-left"
+  :fonts       => "font-family"
+  :shadows     => "box-shadow"
+  :image       => "background-image"
+}
+
+fn value_of(line: Line) -> Text {
+  match line.target {
+    :margin | :margin_x | :margin_y | :margin_top | :margin_left => "{line.number}px"
+    :fonts => "\"Sans {line.number}\\7d \", serif"
+    :shadows => "{line.number}px 0px 0px 0px #000000, inset 0px 0px 0px 0px currentcolor"
+    :image => "url('a;  }.png'), url(/{line.number}.png)"
+  }
 }
 
 fn holds(variant: Variant, screen: Screen) -> Bool {
@@ -45,39 +58,13 @@ fn intended(lines: [Line], screen: Screen) -> Map<Text, Text> {
   var look = Map<Text, Text>()
   for line in lines.sorted_by(strength) {  // The sort is stable, so the last of equals wins.
     if not line.variants.all(variant => holds(variant, screen)) { continue }
-    for side in sides_of(line.target).words() { look[side] = "{line.pixels}px" }
+    for property in properties_of(line.target).words() { look[property] = value_of(line) }
   }
 
   look
 }
 
 // What a browser shows
-
-data Rule { media: Text, class: Text, states: List<Text>, property: Text, value: Text }
-
-fn parse_sheet(css: Str) -> List<Rule> {
-  var rules = List<Rule>(), media = ""
-  for line in css.lines() {
-    if line.strip_prefix("@media ") is some(query) {
-      media = query.trim_suffix(" \{")
-    } else if line == "}" {
-      media = ""
-    } else {
-      [selector, "\{", property, value, "}"] = line.words().list() else panic("not a rule: {line}")
-      parts = selector.trim_prefix(".").split(':').map(part => Text(part))
-      states = copy parts[1..]
-      rules.push(Rule {
-        media,
-        class: parts[0],
-        states,
-        property: property.trim_suffix(":"),
-        value,
-      })
-    }
-  }
-
-  rules
-}
 
 fn media_holds(media: Str, screen: Screen) -> Bool {
   media == "" or media.split_text(" and ").all(feature => {
@@ -124,18 +111,25 @@ fn random_line(edit rng: random.Rng) -> Line {
   Line {
     variants: List.filled_by(rng.below(4), _ => variants[rng.below(variants.size)]),
     target: Target.all[rng.below(Target.all.size)],
-    pixels: u8(rng.below(3)),
+    number: u8(rng.below(3)),
   }
 }
 
 fn to_property(line: Line) -> Property {
-  offset: Offset = :px(atomcss.Number(line.pixels))
+  pixels = atomcss.Number(line.number)
+  offset: Offset = :px(pixels)
   var property: Property = match line.target {
     :margin => :margin(offset)
     :margin_x => :margin_x(offset)
     :margin_y => :margin_y(offset)
     :margin_top => :margin_top(offset)
     :margin_left => :margin_left(offset)
+    :fonts => :font_family([:named("Sans {line.number}}"), :serif])
+    :shadows => :box_shadow([
+      Shadow { x: :px(pixels), color: :hex(0) },
+      Shadow { color: :current, inset: true },
+    ])
+    :image => :raw(:background_image, RawValue(value_of(line)))
   }
 
   for variant in line.variants {
@@ -153,7 +147,7 @@ fn to_property(line: Line) -> Property {
 test "every element looks as its author meant, on every screen" (seed: u64) {
   var rng = random.new(seed), sheet = Sheet(), elements = List<(List<Line>, Text)>()
   for _ in 0..4 {
-    parts = List.filled_by(3, _ => List.filled_by(rng.below(5), _ => random_line(edit rng)))
+    parts = List.filled_by(3, _ => List.filled_by(rng.below(8), _ => random_line(edit rng)))
     style = Style.combine(parts.map(lines => Style.of(lines.map(to_property))))
     elements.push((parts.flat_map(lines => lines), sheet.register(style)))
   }

@@ -1,4 +1,5 @@
 import atomcss { Property, RawValue, Sheet, Style }
+import ./reader { parse_sheet }
 
 test "elements share classes, and what was overridden gets no rule" {
   base = Style.of([:margin_y(:px(8))])
@@ -88,4 +89,16 @@ test "text from outside is tested before it becomes a value" {
   var sheet = Sheet()
   class = sheet.register(Style.of([:raw(:background_image, image)]))
   expect sheet.css() == ".{class} \{ background-image: url(\"a b.png\") }\n"
+}
+
+test "a browser reads back each declaration of any style, and nothing else" (
+  properties: List<Property>,
+) {
+  var sheet = Sheet()
+  style = Style.of(properties)
+  classes = sheet.register(style)
+  rules = parse_sheet(sheet.css())
+  expect rules.map(rule => rule.class).join(" ") == classes
+  expect rules.map(rule => (rule.property, rule.value))
+    == style.declarations().map(part => (part.slot.longhand.css(), part.value))
 }
