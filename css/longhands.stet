@@ -1,7 +1,8 @@
 // The CSS properties that a class can set.
 
 // No two of these may set the same thing, or the order of their rules would decide between them.
-// So there are no shorthands here, and no logical properties such as margin-inline-start.
+// So there are no logical properties such as margin-inline-start, and no shorthand beside its part.
+// longhands.tests checks that, and each name's spelling.
 pub type Longhand =
   | margin_top
   | margin_right
