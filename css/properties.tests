@@ -162,3 +162,50 @@ test written {
   :cursor(:not_allowed)                                     => "cursor: not-allowed"
   :font_family([:named("serif"), :system_ui])               => `font-family: "serif", system-ui`
 }
+
+fn values(properties: [Property]) -> Text {
+  properties.flat_map(expand).map(part => part.value).join(" ")
+}
+
+// A keyword comes from its case's name, so renaming or adding a case changes the CSS.
+test "every keyword is spelled as CSS spells it" {
+  expect values(LineStyle.all.map(style => :outline_style(style)))
+    == "solid dashed dotted double groove ridge inset outset"
+  expect values(Display.all.map(display => :display(display)))
+    == "block inline inline-block flex inline-flex grid inline-grid flow-root contents list-item"
+  expect values(Position.all.map(position => :position(position)))
+    == "static relative absolute fixed sticky"
+  expect values(BoxSizing.all.map(sizing => :box_sizing(sizing))) == "content-box border-box"
+  expect values(Overflow.all.map(overflow => :overflow_x(overflow)))
+    == "visible hidden clip scroll auto"
+  expect values(FlexDirection.all.map(direction => :flex_direction(direction)))
+    == "row row-reverse column column-reverse"
+  expect values(FlexWrap.all.map(wrapping => :flex_wrap(wrapping))) == "nowrap wrap wrap-reverse"
+  expect values(Justify.all.map(justify => :justify_content(justify)))
+    == "normal start end flex-start flex-end center space-between space-around space-evenly"
+  expect values(Align.all.map(align => :align_items(align)))
+    == "normal start end flex-start flex-end center baseline stretch"
+  expect values(FontStyle.all.map(style => :font_style(style))) == "normal italic oblique"
+  expect values(TextAlign.all.map(align => :text_align(align)))
+    == "start end left right center justify"
+  expect values(TextLine.all.map(line => :text_decoration_line(line)))
+    == "underline overline line-through"
+  expect values(TextTransform.all.map(transform => :text_transform(transform)))
+    == "uppercase lowercase capitalize"
+  expect values(WhiteSpace.all.map(spacing => :white_space(spacing)))
+    == "normal nowrap pre pre-wrap pre-line break-spaces"
+  expect values(Cursor.all.map(cursor => :cursor(cursor)))
+    == "auto default pointer text move grab grabbing wait help not-allowed"
+}
+
+test "none is CSS's none wherever it's allowed" {
+  expect values([
+    :border_top_style(none),
+    :border_right_style(none),
+    :border_bottom_style(none),
+    :border_left_style(none),
+    :max_width(none),
+    :text_decoration_line(none),
+    :text_transform(none),
+  ]) == "none none none none none none none"
+}
