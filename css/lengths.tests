@@ -25,3 +25,9 @@ test "each unit is written as CSS writes it" {
 test "a number loses nothing when it's written" (number: Number) {
   expect Number.read(number_css(number)) == number
 }
+
+test "amounts and fractions stop where CSS's ranges do" {
+  expect Amount.of(0) is not none and Amount.of(-0.0001) is none
+  expect Fraction.of(0) is not none and Fraction.of(-0.0001) is none
+  expect Fraction.of(1) is not none and Fraction.of(1.0001) is none
+}

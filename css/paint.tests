@@ -15,3 +15,17 @@ test "shadows are listed in order" {
   expect shadows_css([ring, drop])
     == "inset 0px 0px 0px -0.5em currentcolor, -1px 2rem 3px 0px #000000"
 }
+
+test "a color has one spelling, however it's given" (red: u8, green: u8, blue: u8) {
+  rgb = Int(red) * 0x10000 + Int(green) * 0x100 + Int(blue)
+  css = written(:hex(rgb))
+  expect css.size == 7 and css.strip_prefix("#")?.parse_digits(16) == u64(rgb)
+  expect written(:rgb(red, green, blue)) == css
+  expect written(:rgba(red, green, blue, 1)) == css
+  expect written(:rgba(red, green, blue, 0.9999)) == "rgb({red} {green} {blue} / 0.9999)"
+}
+
+test "a hex color has six digits at most" {
+  expect Rgb.of(0) is not none and Rgb.of(-1) is none
+  expect Rgb.of(0xffffff) is not none and Rgb.of(0x1000000) is none
+}

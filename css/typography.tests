@@ -11,3 +11,9 @@ test "no font name can end its string or a <style> element" (name: Text) {
   expect css.count(`"`) == 2 and css.ends_with(`"`) and not css.ends_with(`\"`)
   expect css.bytes.all(byte => ' ' <= byte <= '~' and byte != '<')
 }
+
+test "weights and font lists stop where CSS's do" {
+  expect FontWeight.of(1) is not none and FontWeight.of(0) is none
+  expect FontWeight.of(1000) is not none and FontWeight.of(1001) is none
+  expect Fonts.of([:serif]) is not none and Fonts.of([]) is none
+}
