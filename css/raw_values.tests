@@ -1,3 +1,5 @@
+import /tests/reader { parse_sheet }
+
 test is_self_contained {
   "inherit"                           => true
   "calc(100% - var(--gap, 1px))"      => true
@@ -10,6 +12,9 @@ test is_self_contained {
   " "                                 => false
   "red; color: blue"                  => false
   "red } body \{ color: blue"         => false
+  "a \{"                              => false
+  "'a\rb'"                            => false
+  "'a\u{c}b'"                         => false
   "red !important"                    => false
   "red /* a"                          => false
   "calc(1px"                          => false
@@ -22,37 +27,36 @@ test is_self_contained {
   `url(url("a)"))`                    => false
 }
 
-// Reads a value as CSS Syntax Level 3 does, and says whether the rule's own `}` would then close
-// it.
+// The next two follow the rule in NOTES.md.
+test "a string can hold any character but a control, a backslash, < or its own quote" {
+  for quote in [`"`, "'"] {
+    refused = every_character().filter(char => not is_self_contained("{quote}a{char}b{quote}"))
+    expect Set.of(refused) == Set.of(controls() + [quote, "<", `\`])
+  }
+}
+
+test "outside a string, what ends a declaration or opens a block is refused too" {
+  refused = every_character().filter(char => not is_self_contained("a{char}b"))
+  expect Set.of(refused) == Set.of(controls() + `!"'();<[\]{}`.chars.map(char => "{char}"))
+}
+
+fn every_character() -> List<Text> { List.filled_by(256, code => "{Char(u8(code))}") }
+fn controls() -> List<Text> { every_character().filter(char => char < " ") }
+
+// Says whether a browser finds just this value in its rule, and the next rule unharmed.
 fn stays_in_its_rule(value: Str) -> Bool {
-  var rest: [u8] = value.bytes, blocks = List<u8>(), word = List<u8>()
-  while rest.first() is some(byte) {
-    if rest.starts_with("/*") { return false }
-    rest = rest[1..]
-    is_url =
-      byte == '(' and word == "url".bytes and rest.trim_start().first() is not some('"' | '\'')
-    if byte.is_letter() { word.push(byte) } else { word.clear() }
-
-    if is_url or byte is '"' | '\'' {
-      rest = rest.cut(if is_url { ')' } else { byte }).1 else return false
-    } else if byte is '(' | '[' {
-      blocks.push(if byte == '(' { ')' } else { ']' })
-    } else if blocks.last() == byte {
-      _ = blocks.pop()
-    } else if blocks.is_empty() and byte is ';' | '}' {
-      return false
-    }
-  }
-
-  blocks.is_empty()
+  rules = parse_sheet(".a \{ top: {value.trim()} }\n.b \{ left: 0 }\n")
+  rules.map(rule => "{rule.class} {rule.property} {rule.value}")
+    == ["a top {value.trim()}", "b left 0"]
 }
 
-fn check_endings(start: Str, pieces_left: Int) {
-  if is_self_contained(start) { expect stays_in_its_rule(start) }
+fn check_endings(start: Str, pieces: [Str], pieces_left: Int) {
+  if is_self_contained(start) { expect (start, stays_in_its_rule(start)) == (start, true) }
   if pieces_left == 0 { return }
-  for piece in ["url(", "(", ")", "[", "]", `"`, "'", "}", " ", "a"] {
-    check_endings(start + piece, pieces_left - 1)
-  }
+  for piece in pieces { check_endings(start + piece, pieces, pieces_left - 1) }
 }
 
-test "no short value that's accepted leaves its rule" { check_endings("", 5) }
+test "no short value that's accepted leaves its rule" {
+  check_endings("", ["url(", "(", ")", "[", "]", `"`, "'", "}", " ", "a"], 5)
+  check_endings("", ["uRL(", ")", `"`, "\{", "}", ";", "/", "*", `\`, "\n", "\r", "\u{c}"], 4)
+}
