@@ -40,8 +40,13 @@ pub fn Font.css(self) -> Text {
 // Writes any text as a CSS string. Only letters, digits, spaces and hyphens stay as they are, so it
 // can't end the string, or a <style> element around the sheet.
 fn quoted(text: Str) -> Text {
+  claim is_one_string(result.bytes)
+
   var css = `"`
   for char in text.chars {
+    invariant css.size >= 1 and css[0] == '"' and css[css.size - 1] != '\\'
+    invariant every at in 1..css.size { ' ' <= css[at] <= '~' and css[at] is not '"' | '<' }
+
     if char is 'a'..='z' | 'A'..='Z' | '0'..='9' | ' ' | '-' {
       css.push_char(char)
     } else {
@@ -50,4 +55,14 @@ fn quoted(text: Str) -> Text {
   }
 
   css + `"`
+}
+
+// True if a browser reads this as a string that ends at its last byte, and none of it as HTML.
+spec fn is_one_string(css: [u8]) -> Bool {
+  last = css.size - 1
+  last >= 1
+    and css[0] == '"'
+    and css[last] == '"'
+    and css[last - 1] != '\\'
+    and every at in 1..last { ' ' <= css[at] <= '~' and css[at] is not '"' | '<' }
 }
