@@ -59,7 +59,7 @@ pub proof fn only_equals_share_a_class(a: Declaration, b: Declaration) {
 
 // These say what the functions above write, as bytes that the lemmas can take apart.
 
-spec fn spelled_name(declaration: Declaration) -> [u8] {
+pub spec fn spelled_name(declaration: Declaration) -> [u8] {
   slot = declaration.slot
   (['s'] + spelled_condition(slot.condition))
     + ['-']

@@ -1,6 +1,6 @@
 // Collects the declarations that elements use, and writes their rules.
 import ./cascade { Style }
-import ./class_names { class_name }
+import ./class_names { class_name, spelled_name }
 import ./conditions { Condition }
 import ./declarations { Declaration, is_in_sheet_order, sheet_order }
 
@@ -40,30 +40,51 @@ pub fn Sheet.rules(self) -> List<Declaration> {
 }
 
 // Returns the text of the style sheet, with one rule on each line.
-pub fn Sheet.css(self) -> Text { sheet_css(@rules()) }
+pub fn Sheet.css(self) -> Text {
+  claim result.bytes == spelled_sheet(@rules())
+
+  sheet_css(@rules())
+}
 
 fn sheet_css(rules: [Declaration]) -> Text {
-  var css = ""
-  for group in rules.chunks_by(rule => rule.slot.condition) {
-    if media_query(group[0].slot.condition) is some(query) {
-      css.add("@media {query} \{\n")
-      for rule in group { css.add("  {rule_css(rule)}\n") }
-      css.add("}\n")
-    } else {
-      for rule in group { css.add("{rule_css(rule)}\n") }
-    }
-  }
+  claim result.bytes == spelled_sheet(rules)
 
+  var css = ""
+  for group in rules.chunks_by(rule => rule.slot.condition) { add_group(edit css, group) }
   css
 }
 
+// Writes rules that have the same condition.
+fn add_group(edit css: Text, group: [Declaration]) {
+  require not group.is_empty()
+  claim css.bytes == (old css).bytes + spelled_group(group)
+
+  if media_query(group[0].slot.condition) is some(query) {
+    css.add("@media {query} \{\n")
+    add_rules(edit css, group, "  ")
+    css.add("}\n")
+  } else {
+    add_rules(edit css, group, "")
+  }
+}
+
+fn add_rules(edit css: Text, rules: [Declaration], indent: Str) {
+  claim css.bytes == (old css).bytes + spelled_lines(rules, indent.bytes)
+
+  for rule in rules { css.add("{indent}{rule_css(rule)}\n") }
+}
+
 fn rule_css(rule: Declaration) -> Text {
+  claim result.bytes == spelled_rule(rule)
+
   hover = if rule.slot.condition.hover { ":hover" } else { "" }
   focus = if rule.slot.condition.focus { ":focus" } else { "" }
   ".{class_name(rule)}{hover}{focus} \{ {rule.slot.longhand.css()}: {rule.value} }"
 }
 
 fn media_query(condition: Condition) -> Text? {
+  claim result?.bytes == spelled_query(condition)
+
   var tests = List<Text>()
   if condition.from_width > 0 { tests.push("(width >= {condition.from_width}px)") }
   if condition.below_width is some(width) { tests.push("(width < {width}px)") }
@@ -96,4 +117,45 @@ pub proof fn other_styles_change_nothing(sheet: Sheet, style: Style) {
     style.declarations(),
     (x, y) => sheet_order(x) < sheet_order(y),
   )
+}
+
+// These say what the sheet's text is: each rule once, in order, under its own width's query.
+
+spec fn spelled_sheet(rules: [Declaration]) -> [u8] {
+  rules.chunks_by(rule => rule.slot.condition).flat_map(group => spelled_group(group))
+}
+
+spec fn spelled_group(group: [Declaration]) -> [u8] {
+  first = group.first() else return []
+  if spelled_query(first.slot.condition) is some(query) {
+    "@media " + query + " \{\n" + spelled_lines(group, "  ") + "}\n"
+  } else {
+    spelled_lines(group, "")
+  }
+}
+
+spec fn spelled_lines(rules: [Declaration], indent: [u8]) -> [u8] {
+  rules.flat_map(rule => indent + spelled_rule(rule) + "\n")
+}
+
+spec fn spelled_query(condition: Condition) -> [u8]? {
+  from = "(width >= " + decimal(condition.from_width) + "px)"
+  match (condition.from_width, condition.below_width) {
+    (0, none) => none
+    (_, none) => from
+    (0, some(end)) => "(width < " + decimal(end) + "px)"
+    (_, some(end)) => from + " and (width < " + decimal(end) + "px)"
+  }
+}
+
+spec fn spelled_rule(rule: Declaration) -> [u8] {
+  states: [u8] = match (rule.slot.condition.hover, rule.slot.condition.focus) {
+    (false, false) => ""
+    (true, false) => ":hover"
+    (false, true) => ":focus"
+    (true, true) => ":hover:focus"
+  }
+
+  property = rule.slot.longhand.name.bytes.replace("_", "-")
+  "." + spelled_name(rule) + states + " \{ " + property + ": " + rule.value.bytes + " }"
 }
