@@ -57,6 +57,18 @@ pub proof fn only_equals_share_a_class(a: Declaration, b: Declaration) {
   values_differ(a.value.bytes, b.value.bytes)
 }
 
+// A space would split a class in two, a quote would end its attribute, and a page in quirks mode
+// takes two names for one if only their case differs.
+pub proof fn names_need_no_escaping(declaration: Declaration) {
+  claim class_name(declaration).bytes.first() == 's'
+  claim every byte in class_name(declaration).bytes { is_plain(byte) }
+
+  longhand_is_plain(declaration.slot.longhand)
+  value_is_plain(declaration.value.bytes)
+}
+
+spec fn is_plain(byte: u8) -> Bool { byte is 'a'..='z' | '0'..='9' | '-' | '_' }
+
 // These say what the functions above write, as bytes that the lemmas can take apart.
 
 pub spec fn spelled_name(declaration: Declaration) -> [u8] {
