@@ -21,3 +21,33 @@ pub spec fn is_in_sheet_order(declarations: [Declaration]) -> Bool {
 pub proof fn only_equals_tie(a: Declaration, b: Declaration) {
   claim (sheet_order(a) == sheet_order(b)) == (a == b)
 }
+
+// Of two rules under different conditions, a browser takes the one that README.md says wins. It
+// prefers the selector with more states, and then the later rule.
+pub proof fn a_browser_follows_precedence(rules: [Declaration], i: Size, j: Size) {
+  require is_in_sheet_order(rules), i < rules.size, j < rules.size
+
+  spec a = rules[i].slot.condition
+  spec b = rules[j].slot.condition
+  claim if a != b { ((state_count(a), i) > (state_count(b), j)) == beats(a, b) }
+}
+
+spec fn state_count(condition: Condition) -> Int {
+  [condition.hover, condition.focus].count_of(true)
+}
+
+// This follows the list in README.md.
+spec fn beats(a: Condition, b: Condition) -> Bool {
+  if state_rank(a) != state_rank(b) { return state_rank(a) > state_rank(b) }
+  if a.from_width != b.from_width { return a.from_width > b.from_width }
+  a.below_width is some(end) and not (b.below_width is some(other) and other <= end)
+}
+
+spec fn state_rank(condition: Condition) -> Int {
+  match (condition.hover, condition.focus) {
+    (true, true) => 3
+    (false, true) => 2
+    (true, false) => 1
+    (false, false) => 0
+  }
+}
