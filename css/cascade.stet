@@ -10,7 +10,13 @@ pub type Style { values: Map<Slot, Text> }
 Style is Equal
 
 // Makes a style. Where two properties overlap, the later one wins.
-pub fn Style.of(properties: [Property]) -> Style { resolve(properties.flat_map(expand)) }
+pub fn Style.of(properties: [Property]) -> Style {
+  claim every slot: Slot {
+    result.value_of(slot) == last_value(properties.flat_map(expand), slot)
+  }
+
+  resolve(properties.flat_map(expand))
+}
 
 fn resolve(declarations: [Declaration]) -> Style {
   claim every slot: Slot { result.value_of(slot) == last_value(declarations, slot) }

@@ -49,9 +49,9 @@ pub proof fn nesting_never_weakens(outer: Condition, inner: Condition) {
 }
 
 // A screen, and the state of one element on it.
-spec data Screen { width: Width, hover: Bool, focus: Bool }
+pub spec data Screen { width: Width, hover: Bool, focus: Bool }
 
-spec fn holds(condition: Condition, screen: Screen) -> Bool {
+pub spec fn holds(condition: Condition, screen: Screen) -> Bool {
   (screen.hover or not condition.hover)
     and (screen.focus or not condition.focus)
     and screen.width >= condition.from_width

@@ -1,5 +1,5 @@
 // What an author writes, and the longhands that it stands for.
-import ./conditions { Condition, Width, both }
+import ./conditions { Condition, Screen, Width, both, holds }
 import ./declarations { Declaration, Slot }
 import ./layout {
   Align, BoxSizing, Display, FlexDirection, FlexWrap, Justify, Overflow, Position, Track,
@@ -160,11 +160,17 @@ const borders = [top_border, right_border, bottom_border, left_border]
 const outline = Line { width: :outline_width, style: :outline_style, color: :outline_color }
 
 pub fn expand(property: Property) -> List<Declaration> {
+  // The text that's written is the text that `raw_values_stay_inside` is about.
+  claim if property is :raw(longhand, value) {
+    result.size == 1 and result[0].slot.longhand == longhand and result[0].value == value.trim()
+  }
+
   match property {
-    :hover(inner) => only_when(Condition { hover: true }, inner)
-    :focus(inner) => only_when(Condition { focus: true }, inner)
-    :from_width(width, inner) => only_when(Condition { from_width: width }, inner)
-    :below_width(width, inner) => only_when(Condition { below_width: width }, inner)
+    :hover(inner) => only_when(Condition { hover: true }, inner.flat_map(expand))
+    :focus(inner) => only_when(Condition { focus: true }, inner.flat_map(expand))
+    :from_width(width, inner) => only_when(Condition { from_width: width }, inner.flat_map(expand))
+    :below_width(width, inner) =>
+      only_when(Condition { below_width: width }, inner.flat_map(expand))
 
     :margin(offset) => set(margins, offset.css())
     :margin_x(offset) => set([:margin_left, :margin_right], offset.css())
@@ -284,9 +290,24 @@ fn keyword(name: Str?) -> Text { (name else "none").replace("_", "-") }
 
 // Leaves out what applies to no screen. That's not a mistake, since a list with width variants of
 // its own can be reused inside another.
-fn only_when(outer: Condition, properties: [Property]) -> List<Declaration> {
-  properties.flat_map(expand).filter_map(inner => {
+fn only_when(outer: Condition, declarations: [Declaration]) -> List<Declaration> {
+  claim every screen: Screen {
+    applied(result, screen) == if holds(outer, screen) { applied(declarations, screen) } else { [] }
+  }
+
+  declarations.filter_map(inner => {
     condition = try both(outer, inner.slot.condition)
     Declaration { slot: Slot { condition, longhand: inner.slot.longhand }, value: inner.value }
   })
+}
+
+// What the declarations set on a screen, in their order.
+spec fn applied(declarations: [Declaration], screen: Screen) -> [(Longhand, Text)] {
+  last = declarations.last() else return []
+  earlier = applied(declarations[..declarations.size - 1], screen)
+  if holds(last.slot.condition, screen) {
+    earlier + [(last.slot.longhand, last.value)]
+  } else {
+    earlier
+  }
 }
