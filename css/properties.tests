@@ -1,3 +1,6 @@
+import ./lengths { Number }
+import ./typography { Font }
+
 fn written(property: Property) -> Text {
   expand(property).map(part => "{part.slot.longhand.css()}: {part.value}").join("; ")
 }
@@ -208,4 +211,28 @@ test "none is CSS's none wherever it's allowed" {
     :text_decoration_line(none),
     :text_transform(none),
   ]) == "none none none none none none none"
+}
+
+test "a width variant keeps its width, however large" (width: Width) {
+  inner: List<Property> = [:top(:auto)]
+  from = expand(:from_width(width, inner)).map(part => part.slot.condition)
+  below = expand(:below_width(width, inner)).map(part => part.slot.condition)
+  expect from == [Condition { from_width: width }]
+  expect below == if width == 0 { [] } else { [Condition { below_width: width }] }
+}
+
+test "a whole number loses nothing when it's written" (level: i32, weight: FontWeight) {
+  expect values([:z_index(level)]).to_int() == Int(level)
+  expect values([:font_weight(weight)]).to_int() == Int(weight)
+}
+
+test "a list keeps all of its items, in order" (count: u8) {
+  numbers = List.filled_by(Int(count) + 1, at => at)
+  fonts = numbers.map(n => Font.named("F{n}"))
+  tracks = numbers.map(n => Track.fr(Number(n)))
+  shadows = numbers.map(n => Shadow { x: :px(Number(n)), color: :current })
+  expect values([:font_family(fonts)]) == numbers.map(n => "\"F{n}\"").join(", ")
+  expect values([:grid_template_rows(tracks)]) == numbers.map(n => "{n}fr").join(" ")
+  expect values([:box_shadow(shadows)])
+    == numbers.map(n => "{n}px 0px 0px 0px currentcolor").join(", ")
 }

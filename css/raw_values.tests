@@ -25,6 +25,7 @@ test is_self_contained {
   `red\`                              => false
   `URL(a")")`                         => false
   `url(url("a)"))`                    => false
+  `url([]")")`                        => false
 }
 
 // The next two follow the rule in NOTES.md.
