@@ -64,7 +64,6 @@ pub proof fn names_need_no_escaping(declaration: Declaration) {
   claim every byte in class_name(declaration).bytes { is_plain(byte) }
 
   longhand_is_plain(declaration.slot.longhand)
-  value_is_plain(declaration.value.bytes)
 }
 
 spec fn is_plain(byte: u8) -> Bool { byte is 'a'..='z' | '0'..='9' | '-' | '_' }

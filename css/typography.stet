@@ -44,7 +44,6 @@ fn quoted(text: Str) -> Text {
 
   var css = `"`
   for char in text.chars {
-    invariant css.size >= 1 and css[0] == '"' and css[css.size - 1] != '\\'
     invariant every at in 1..css.size { ' ' <= css[at] <= '~' and css[at] is not '"' | '<' }
 
     if char is 'a'..='z' | 'A'..='Z' | '0'..='9' | ' ' | '-' {

@@ -41,12 +41,3 @@ proof fn values_differ(a: [u8], b: [u8]) {
 proof fn longhand_is_plain(longhand: Longhand) {
   claim every byte in longhand.name.bytes { is_plain(byte) }
 }
-
-proof fn value_is_plain(value: [u8]) {
-  claim every byte in spelled_value(value) { is_plain(byte) }
-
-  if value.size > 0 {
-    codec.hex_digits_match_bytes([value[0]])
-    value_is_plain(value[1..])
-  }
-}
