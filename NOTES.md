@@ -10,6 +10,8 @@
 4. My element looks the same whatever else is registered, and in whatever order.
 5. The sheet has one rule for each class that was handed out, and no others.
 6. No value can break out of its rule and change other elements.
+7. No two longhands set the same thing.
+8. A browser never drops a rule for its longhand's name, or for a typed value.
 
 ## Other rules
 - Declarations are equal if their CSS is written alike. Numbers and colors have one spelling each, so `:hex(0xff0000)` and `:rgb(255, 0, 0)` share a class. `0px` and `0rem` don't, and a raw value is only trimmed.

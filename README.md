@@ -45,6 +45,8 @@ s-margin_top-0px s-margin_bottom-8px sw600-font_size-2rem sh-color-_231d4ed8
 
 Give each element one class list, and each page one sheet. If you join two lists, or link two sheets, the browser's order decides again. Combine the styles or merge the sheets instead.
 
+Serve the sheet as UTF-8, in a file or in an HTML `<style>` element. Inside SVG or XHTML, escape it like any other text, since a raw value's `&quot;` would become a quote there.
+
 ## Properties
 [css/properties.stet](css/properties.stet) lists them. They have CSS's names, with underscores.
 
@@ -62,17 +64,29 @@ The order of combining only decides between declarations under the same conditio
 3. The smaller `below_width` wins, and any beats none.
 
 ## What's proved
-- `then` and `combine` give each longhand, under each condition, its value from the last style that sets it. Nothing else is added or lost. The same goes for the declarations within one style, once they're expanded.
-- Two declarations have the same class name exactly when their condition, longhand and value text are the same.
+Combining:
+- `then` and `combine` give each longhand, under each condition, its value from the last style that sets it. Nothing else is added or lost. `Style.of` does the same with the declarations that its properties expand to. Which longhands and values those are is only tested.
+- Putting declarations under a condition keeps them, in order, on just the screens where that holds too, and never lowers their precedence below the outer condition's. That each variant stands for the right condition is only tested.
+
+Classes and the sheet:
+- Two declarations have the same class name exactly when their condition, longhand and value text are the same. A name needs no escaping, and has no capitals.
 - A class list has the classes of just its style's declarations, and doesn't depend on the sheet.
 - `rules` lists each declaration that was registered or merged, once, and no others.
-- The sheet's text doesn't depend on the order of registration, and an element's rules are in the same order whatever else is registered.
-- The condition that's made from two nested ones holds exactly when both do, and never has a lower precedence than the outer one.
+- The text from `css` is exactly those rules, in that order. Each has its class, states, longhand and unchanged value, under the query for its widths. That a browser reads this text as it's meant is only tested.
+- That text doesn't depend on the order of registration, and an element's rules are in the same order whatever else is registered.
+- A browser that prefers the selector with more states, and then the later rule, decides between two conditions as the list above does.
+
+Text from outside:
+- A raw value that's accepted can't end its declaration or rule, be `!important`, or leave a string, comment, URL or bracket open, and it has no `<`. The proof is about one value, as read by a model of CSS's syntax in [css/raw_values.stet](css/raw_values.stet). That good values are accepted is only tested.
+- A font's name is written as one string, with no `<`. That the string spells the name, and the list around it, are only tested.
 
 ## What's only tested
-- Expanding shorthands and nested variants, and writing values as CSS.
-- Writing the rules as text, and the precedence above. A small model of a browser reads the sheets of random pages, and has to show what their authors wrote. No real browser is used.
-- That font names and raw values stay inside their declarations.
+No real browser is used, and the tests' lists of CSS's names and grammar were written by hand.
+
+- A small model of a browser reads the text of the sheets for random pages, and has to show what their authors wrote. It also has to read back every declaration of a random style.
+- Each shorthand sets its parts, and no two longhands set the same thing. "The last style wins" rests on both.
+- Every longhand and keyword is spelled as in CSS, and typed properties only write values that CSS accepts.
+- A caller can't put an unchecked value in a style or a sheet (test/misuse.sh).
 - Size: test/large_site.stet makes two sheets, each of 50,000 elements and 150,000 rules, in about a second.
 
-A number's range and a raw value's text are checked at run time, unless the compiler can settle them.
+A number's range and a raw value's text are checked at run time, unless the compiler can settle them. Nothing checks that a raw value suits its property.
