@@ -38,6 +38,33 @@ test "a shorthand meets its part under a variant" {
   expect whole.then(part).get(:margin_top, Condition { hover: true }) == "1px"
 }
 
+type Variant = hover | focus | from_width | below_width
+
+fn Variant.around(self, properties: List<Property>) -> Style {
+  Style.of([
+    match self {
+      :hover => :hover(properties)
+      :focus => :focus(properties)
+      :from_width => :from_width(600, properties)
+      :below_width => :below_width(600, properties)
+    },
+  ])
+}
+
+test "order decides within a variant's list too" {
+  variant = each(Variant.all)
+  style = variant.around([:margin_left(:px(1)), :margin(:auto), :margin_right(:px(2))])
+  expect style.declarations().map(part => part.value).join(" ") == "auto 2px auto auto"
+}
+
+test "a variant around a list is the same as one around each of its properties" (
+  variant: Variant,
+  properties: List<Property>,
+) {
+  expect variant.around(properties)
+    == Style.combine(properties.map(property => variant.around([property])))
+}
+
 test "a declaration doesn't override one under another condition" {
   style = Style.of([:hover([:margin_top(:px(1))])]).then(all_sides)
   expect style.get(:margin_top, Condition { hover: true }) == "1px"
