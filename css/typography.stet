@@ -27,6 +27,8 @@ pub type Cursor =
   | not_allowed
 
 pub fn Font.css(self) -> Text {
+  claim if self is :named(_) { is_one_string(result.bytes) }
+
   match self {
     :named(name) => quoted(name)
     :serif => "serif"
