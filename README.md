@@ -45,14 +45,16 @@ s-margin_top-0px s-margin_bottom-8px sw600-font_size-2rem sh-color-_231d4ed8
 
 Give each element one class list, and each page one sheet. If you join two lists, or link two sheets, the browser's order decides again. Combine the styles or merge the sheets instead.
 
-Serve the sheet as UTF-8, in a file or in an HTML `<style>` element. Inside SVG or XHTML, escape it like any other text, since a raw value's `&quot;` would become a quote there.
+Serve the sheet as UTF-8, in a file or in an HTML `<style>` element. Stet's `Html` only takes such an element through `markup.any_html`. Inside SVG or XHTML, escape it like any other text, since a raw value's `&quot;` would become a quote there.
+
+The sheet has no vendor prefixes, and its queries are ranges such as `(width >= 600px)`, which older browsers ignore.
 
 ## Properties
 [css/properties.stet](css/properties.stet) lists them. They have CSS's names, with underscores.
 
 - **Shorthands** are `margin` and `padding` (with `_x` and `_y`), `border` (whole, by side, or by width, style or color), `border_radius`, `outline`, `inset`, `overflow`, `flex` and `gap`.
-- **Values** are typed, so `:padding(:auto)` and `:padding(:px(-1))` don't compile. Numbers are decimals with up to four places, and `Number(n)` makes one from an Int. CSS's `none` is `none`, as in `:display(none)`.
-- **Other values** go in `:raw(:width, "calc(100% - 2rem)")`, which takes any longhand in [css/longhands.stet](css/longhands.stet). Its text can't leave its declaration or be `!important`, but you have to see that it suits the property. Text that could leave is a compile error or a panic, so pass outside text through `RawValue.of`, which returns none for it. A raw value can still name any URL.
+- **Values** are typed, so `:padding(:auto)` and `:padding(:px(-1))` don't compile. Numbers are decimals with up to four places, and `Number(n)` makes one from an Int. CSS's `none` is `none`, as in `:display(none)`. `:hex` always takes six digits, so `:hex(0xfff)` is the blue `#000fff`, and not white.
+- **Other values** go in `:raw(:width, "calc(100% - 2rem)")`, which takes any longhand in [css/longhands.stet](css/longhands.stet). Its text can't leave its declaration or be `!important`, but you have to see that it suits the property. If it doesn't, a browser ignores it, and the value that it overrode doesn't come back. Text that could leave is a compile error or a panic, so pass outside text through `RawValue.of`, which returns none for it. A raw value can still name any URL.
 
 ## Variants
 `:hover`, `:focus`, `:from_width` and `:below_width` each hold a list of properties, and can be nested. `:from_width(600, …)` includes 600px, and `:below_width(600, …)` doesn't.
@@ -66,7 +68,7 @@ The order of combining only decides between declarations under the same conditio
 ## What's proved
 Combining:
 - `then` and `combine` give each longhand, under each condition, its value from the last style that sets it. Nothing else is added or lost. `Style.of` does the same with the declarations that its properties expand to. Which longhands and values those are is only tested.
-- Putting declarations under a condition keeps them, in order, on just the screens where that holds too, and never lowers their precedence below the outer condition's. That each variant stands for the right condition is only tested.
+- Putting declarations under a condition keeps them, in order, on just the screens where that holds too, and never lowers their precedence below the outer condition's. That a variant does this to its whole list, in order and with the right condition, is only tested.
 
 Classes and the sheet:
 - Two declarations have the same class name exactly when their condition, longhand and value text are the same. A name needs no escaping, and has no capitals.
@@ -84,7 +86,7 @@ Text from outside:
 No real browser is used, and the tests' lists of CSS's names and grammar were written by hand.
 
 - A small model of a browser reads the text of the sheets for random pages, and has to show what their authors wrote. It also has to read back every declaration of a random style.
-- Each shorthand sets its parts, and no two longhands set the same thing. "The last style wins" rests on both.
+- Each shorthand sets its parts, each variant keeps its properties in order, and no two longhands set the same thing. "The last style wins" rests on all three.
 - Every longhand and keyword is spelled as in CSS, and typed properties only write values that CSS accepts.
 - A caller can't put an unchecked value in a style or a sheet (test/misuse.sh).
 - Size: test/large_site.stet makes two sheets, each of 50,000 elements and 150,000 rules, in about a second.
