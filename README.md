@@ -47,7 +47,7 @@ Give each element one class list, and each page one sheet. If you join two lists
 
 Serve the sheet as UTF-8, in a file or in an HTML `<style>` element. Stet's `Html` only takes such an element through `markup.any_html`. Inside SVG or XHTML, escape it like any other text, since a raw value's `&quot;` would become a quote there.
 
-The sheet has no vendor prefixes, and its queries are ranges such as `(width >= 600px)`, which older browsers ignore.
+The sheet is standard CSS for current browsers, with no vendor prefixes. Some browsers may still want a prefix for `user-select`. Older ones ignore its queries, which are ranges such as `(width >= 600px)`.
 
 ## Properties
 [css/properties.stet](css/properties.stet) lists them. They have CSS's names, with underscores.
