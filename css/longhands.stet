@@ -132,5 +132,6 @@ pub type Longhand =
   | fill
   | stroke
   | stroke_width
+  | color_scheme
 
 pub fn Longhand.css(self) -> Text { @name.replace("_", "-") }

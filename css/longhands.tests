@@ -7,9 +7,9 @@ const css_names = """
   border-bottom-style border-bottom-width border-collapse border-left-color border-left-style
   border-left-width border-right-color border-right-style border-right-width border-spacing
   border-top-color border-top-left-radius border-top-right-radius border-top-style border-top-width
-  bottom box-shadow box-sizing caret-color clear clip-path color column-gap cursor display fill
-  filter flex-basis flex-direction flex-grow flex-shrink flex-wrap float font-family font-size
-  font-style font-weight grid-auto-columns grid-auto-flow grid-auto-rows grid-column-end
+  bottom box-shadow box-sizing caret-color clear clip-path color color-scheme column-gap cursor
+  display fill filter flex-basis flex-direction flex-grow flex-shrink flex-wrap float font-family
+  font-size font-style font-weight grid-auto-columns grid-auto-flow grid-auto-rows grid-column-end
   grid-column-start grid-row-end grid-row-start grid-template-areas grid-template-columns
   grid-template-rows height justify-content justify-items justify-self left letter-spacing
   line-height list-style-position list-style-type margin-bottom margin-left margin-right margin-top
@@ -57,6 +57,7 @@ fn is_open_ended(name: Str) -> Bool {
 fn is_named_after(part: Str, whole: Str) -> Bool {
   part.starts_with("{whole}-")
     and (part, whole) is not ("transform-origin", "transform") | ("stroke-width", "stroke")
+    and (part, whole) != ("color-scheme", "color")
 }
 
 // What a shorthand or an old name sets, where the names don't show it.
@@ -95,4 +96,5 @@ test overlap {
   "margin-inline-start", "margin-left"      => true
   "width", "min-width"                      => false
   "transform", "transform-origin"           => false
+  "color", "color-scheme"                   => false
 }

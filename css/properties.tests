@@ -28,6 +28,7 @@ test written {
   :color(:hex(1))                     => "color: #000001"
   :background_color(:current)         => "background-color: currentcolor"
   :opacity(0.5)                       => "opacity: 0.5"
+  :raw(:color_scheme, "light dark")   => "color-scheme: light dark"
   :box_shadow([])                     => "box-shadow: none"
   :border_top_width(:px(1))           => "border-top-width: 1px"
   :border_right_width(:px(1))         => "border-right-width: 1px"
