@@ -28,9 +28,8 @@ pub fn both(a: Condition, b: Condition) -> Condition? {
   Condition { hover: a.hover or b.hover, focus: a.focus or b.focus, from_width, below_width }
 }
 
-// Of two conditions that hold, the one with the greater key wins. The states have to come first,
-// since a browser prefers a selector with more of them wherever it is in the sheet. The widths are
-// ordered so that a range wins over any range that contains it.
+// Of two conditions that hold, the one with the greater key wins. The widths are ordered so that a
+// range wins over any range that contains it.
 pub fn precedence(condition: Condition) -> (Bool, Bool, Int, Bool, Int) {
   (has_end, end) = if condition.below_width is some(width) {
     (true, Int(width))

@@ -22,18 +22,14 @@ pub proof fn only_equals_tie(a: Declaration, b: Declaration) {
   claim (sheet_order(a) == sheet_order(b)) == (a == b)
 }
 
-// Of two rules under different conditions, a browser takes the one that README.md says wins. It
-// prefers the selector with more states, and then the later rule.
+// Of two rules under different conditions, a browser takes the one that README.md says wins. Every
+// selector has the specificity of one class, so it takes the later rule.
 pub proof fn a_browser_follows_precedence(rules: [Declaration], i: Size, j: Size) {
   require is_in_sheet_order(rules), i < rules.size, j < rules.size
 
   spec a = rules[i].slot.condition
   spec b = rules[j].slot.condition
-  claim if a != b { ((state_count(a), i) > (state_count(b), j)) == beats(a, b) }
-}
-
-spec fn state_count(condition: Condition) -> Int {
-  [condition.hover, condition.focus].count_of(true)
+  claim if a != b { (i > j) == beats(a, b) }
 }
 
 // This follows the list in README.md.

@@ -3,6 +3,7 @@ import ./cascade { Style }
 import ./class_names { class_name, spelled_name }
 import ./conditions { Condition }
 import ./declarations { Declaration, is_in_sheet_order, sheet_order }
+import ./selectors { spelled_states, states_css }
 
 pub type Sheet { declarations: Set<Declaration> }
 
@@ -77,9 +78,8 @@ fn add_rules(edit css: Text, rules: [Declaration], indent: Str) {
 fn rule_css(rule: Declaration) -> Text {
   claim result.bytes == spelled_rule(rule)
 
-  hover = if rule.slot.condition.hover { ":hover" } else { "" }
-  focus = if rule.slot.condition.focus { ":focus" } else { "" }
-  ".{class_name(rule)}{hover}{focus} \{ {rule.slot.longhand.css()}: {rule.value} }"
+  states = states_css(rule.slot.condition)
+  ".{class_name(rule)}{states} \{ {rule.slot.longhand.css()}: {rule.value} }"
 }
 
 fn media_query(condition: Condition) -> Text? {
@@ -149,13 +149,7 @@ spec fn spelled_query(condition: Condition) -> [u8]? {
 }
 
 spec fn spelled_rule(rule: Declaration) -> [u8] {
-  states: [u8] = match (rule.slot.condition.hover, rule.slot.condition.focus) {
-    (false, false) => ""
-    (true, false) => ":hover"
-    (false, true) => ":focus"
-    (true, true) => ":hover:focus"
-  }
-
+  states = spelled_states(rule.slot.condition)
   property = rule.slot.longhand.name.bytes.replace("_", "-")
   "." + spelled_name(rule) + states + " \{ " + property + ": " + rule.value.bytes + " }"
 }

@@ -2,7 +2,7 @@
 // class list, and a model reads only what the author wrote. Neither calls the package.
 import atomcss { Offset, Property, RawValue, Shadow, Sheet, Style }
 import random
-import ./reader { Rule, parse_sheet }
+import ./reader { Rule, parse_sheet, pseudo_class_parts }
 
 data Screen { width: Int, hover: Bool, focus: Bool }
 
@@ -79,7 +79,19 @@ fn media_holds(media: Str, screen: Screen) -> Bool {
 }
 
 fn state_holds(state: Str, screen: Screen) -> Bool {
-  (state == "hover" and screen.hover) or (state == "focus" and screen.focus)
+  (name, inner) = pseudo_class_parts(state)
+  match name {
+    "hover" => screen.hover
+    "focus" => screen.focus
+    "where" => inner.all(part => state_holds(part, screen))
+    else => panic("not a pseudo-class: {state}")
+  }
+}
+
+// What a pseudo-class adds to a selector's specificity.
+fn specificity(state: Str) -> Int {
+  (name, inner) = pseudo_class_parts(state)
+  if name == "where" { 0 } else if inner.is_empty() { 1 } else { inner.sum(specificity) }
 }
 
 // A more specific selector wins, and then a later rule.
@@ -87,7 +99,7 @@ fn shown(rules: [Rule], classes: Str, screen: Screen) -> Map<Text, Text> {
   var look = Map<Text, Text>()
   for rule in rules
       .filter(rule => classes.words().has(rule.class))
-      .sorted_by(rule => rule.states.size) {
+      .sorted_by(rule => rule.states.sum(specificity)) {
     if media_holds(rule.media, screen) and rule.states.all(state => state_holds(state, screen)) {
       look[rule.property] = rule.value
     }

@@ -22,8 +22,8 @@ pub fn parse_sheet(css: Str, media: Str = "") -> List<Rule> {
 
 fn parse_rule(media: Str, selector: Str, body: Str) -> List<Rule> {
   compound = selector.strip_prefix(".") else return []
-  names = compound.split(':').map(name => Text(name))
-  if not names.all(is_identifier) { return [] }
+  names = split_outside(compound, ':')
+  if not is_identifier(names[0]) or not names[1..].all(is_pseudo_class) { return [] }
 
   var rules = List<Rule>()
   for declaration in split_outside(body, ';') {
@@ -38,6 +38,19 @@ fn parse_rule(media: Str, selector: Str, body: Str) -> List<Rule> {
   }
 
   rules
+}
+
+fn is_pseudo_class(text: Str) -> Bool {
+  (name, inner) = pseudo_class_parts(text)
+  is_identifier(name) and inner.all(is_pseudo_class)
+}
+
+// Takes "where(:hover:focus)" apart as "where", and "hover" and "focus". Anything else in the
+// brackets stays in the name, which is then no identifier.
+pub fn pseudo_class_parts(text: Str) -> (Text, List<Text>) {
+  (name, some(rest)) = text.cut_text("(:") else return (text, [])
+  inner = rest.strip_suffix(")") else return (text, [])
+  (name, split_outside(inner, ':'))
 }
 
 fn is_identifier(name: Str) -> Bool {

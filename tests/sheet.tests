@@ -17,6 +17,18 @@ test "elements share classes, and what was overridden gets no rule" {
     """
 }
 
+test "the first example in README.md keeps its class list" {
+  button = Style.of([
+    :margin_y(:px(8)),
+    :hover([:color(:hex(0x1d4ed8))]),
+    :from_width(600, [:font_size(:rem(2))]),
+  ])
+
+  var sheet = Sheet()
+  expect sheet.register(button.then(Style.of([:margin_top(:px(0))])))
+    == "s-margin_top-0px s-margin_bottom-8px sw600-font_size-2rem sh-color-_231d4ed8"
+}
+
 test "an empty style has no classes and no rules" {
   var sheet = Sheet()
   expect sheet.register(Style.of([])) == ""
@@ -56,12 +68,12 @@ test "rules come in order of precedence, whatever order they were written in" {
     @media (width >= 1000px) \{
       .sw1000-margin_top-1px \{ margin-top: 1px }
     }
-    .sh-margin_top-1px:hover \{ margin-top: 1px }
+    .sh-margin_top-1px:where(:hover) \{ margin-top: 1px }
     @media (width >= 600px) \{
-      .shw600-margin_top-1px:hover \{ margin-top: 1px }
+      .shw600-margin_top-1px:where(:hover) \{ margin-top: 1px }
     }
-    .sf-margin_top-1px:focus \{ margin-top: 1px }
-    .shf-margin_top-1px:hover:focus \{ margin-top: 1px }
+    .sf-margin_top-1px:where(:focus) \{ margin-top: 1px }
+    .shf-margin_top-1px:where(:hover:focus) \{ margin-top: 1px }
 
     """
 }

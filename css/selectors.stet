@@ -1,0 +1,37 @@
+// Writes the part of a rule's selector that tests the element's state.
+import ./conditions { Condition }
+
+// The states go in `:where`, which adds nothing to a selector's specificity. Otherwise a browser
+// would prefer the rule that names more of them, wherever it is in the sheet.
+pub fn states_css(condition: Condition) -> Text {
+  claim result.bytes == spelled_states(condition)
+
+  var states = ""
+  if condition.hover { states.add(":hover") }
+  if condition.focus { states.add(":focus") }
+  if states.is_empty() { "" } else { ":where({states})" }
+}
+
+// These say what that text is.
+
+spec type PseudoClass = hover | focus
+
+pub spec fn spelled_states(condition: Condition) -> [u8] {
+  states = pseudo_classes(condition).flat_map(state => spelled_pseudo_class(state))
+  if states.is_empty() { "" } else { ":where(" + states + ")" }
+}
+
+spec fn pseudo_classes(condition: Condition) -> [PseudoClass] {
+  only_if(condition.hover, :hover) + only_if(condition.focus, :focus)
+}
+
+spec fn only_if(is_needed: Bool, state: PseudoClass) -> [PseudoClass] {
+  if is_needed { [state] } else { [] }
+}
+
+spec fn spelled_pseudo_class(state: PseudoClass) -> [u8] {
+  match state {
+    :hover => ":hover"
+    :focus => ":focus"
+  }
+}
