@@ -29,7 +29,7 @@ s-margin_top-0px s-margin_bottom-8px sw600-font_size-2rem sh-color-_231d4ed8
 @media (width >= 600px) {
   .sw600-font_size-2rem { font-size: 2rem }
 }
-.sh-color-_231d4ed8:where(:hover) { color: #1d4ed8 }
+.sh-color-_231d4ed8:where(:hover:not(:disabled)) { color: #1d4ed8 }
 ```
 
 [demo/main.stet](demo/main.stet) writes a whole page and its sheet. Build it with `stet build demo/main.stet -o tmp/demo`, run `tmp/demo tmp/plans`, and open tmp/plans/index.html.

@@ -38,13 +38,16 @@ test "a shorthand meets its part under a variant" {
   expect whole.then(part).get(:margin_top, Condition { hover: true }) == "1px"
 }
 
-type Variant = hover | focus | from_width | below_width
+type Variant = hover | focus | active | checked | disabled | from_width | below_width
 
 fn Variant.around(self, properties: List<Property>) -> Style {
   Style.of([
     match self {
       :hover => :hover(properties)
       :focus => :focus(properties)
+      :active => :active(properties)
+      :checked => :checked(properties)
+      :disabled => :disabled(properties)
       :from_width => :from_width(600, properties)
       :below_width => :below_width(600, properties)
     },

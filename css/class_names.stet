@@ -24,6 +24,9 @@ fn condition_code(condition: Condition) -> Text {
   var code = ""
   if condition.hover { code.add("h") }
   if condition.focus { code.add("f") }
+  if condition.active { code.add("a") }
+  if condition.checked { code.add("c") }
+  if condition.disabled { code.add("d") }
   if condition.from_width > 0 { code.add("w{condition.from_width}") }
   if condition.below_width is some(width) { code.add("b{width}") }
   code
@@ -78,9 +81,16 @@ pub spec fn spelled_name(declaration: Declaration) -> [u8] {
 }
 
 spec fn spelled_condition(condition: Condition) -> [u8] {
-  hover: [u8] = if condition.hover { ['h'] } else { [] }
-  focus: [u8] = if condition.focus { ['f'] } else { [] }
-  hover + focus + spelled_widths(condition)
+  letter(condition.hover, 'h')
+    + letter(condition.focus, 'f')
+    + letter(condition.active, 'a')
+    + letter(condition.checked, 'c')
+    + letter(condition.disabled, 'd')
+    + spelled_widths(condition)
+}
+
+spec fn letter(is_needed: Bool, byte: u8) -> [u8] {
+  if is_needed { [byte] } else { [] }
 }
 
 spec fn spelled_widths(condition: Condition) -> [u8] {

@@ -4,15 +4,19 @@
 pub type Width = Int where it >= 0
 
 // A condition holds when all of its parts do, so the default one always holds. The widths include
-// from_width but not below_width, so that two ranges can meet with no gap or overlap.
+// from_width but not below_width, so that two ranges can meet with no gap or overlap. Hover and
+// active never hold for a disabled element.
 pub data Condition {
   hover: Bool = false,
   focus: Bool = false,
+  active: Bool = false,
+  checked: Bool = false,
+  disabled: Bool = false,
   from_width: Width = 0,
   below_width: Width? = none,
 }
 
-// Returns the condition that holds when both of these do, or none if no screen fits both.
+// Returns the condition that holds when both of these do, or none if they never hold together.
 pub fn both(a: Condition, b: Condition) -> Condition? {
   claim every screen: Screen {
     (result is some(joint) and holds(joint, screen)) == (holds(a, screen) and holds(b, screen))
@@ -25,19 +29,34 @@ pub fn both(a: Condition, b: Condition) -> Condition? {
   }
 
   if below_width is some(end) and end <= from_width { return none }
-  Condition { hover: a.hover or b.hover, focus: a.focus or b.focus, from_width, below_width }
+
+  joint = Condition {
+    hover: a.hover or b.hover,
+    focus: a.focus or b.focus,
+    active: a.active or b.active,
+    checked: a.checked or b.checked,
+    disabled: a.disabled or b.disabled,
+    from_width,
+    below_width,
+  }
+
+  if joint.disabled and (joint.hover or joint.active) { none } else { joint }
 }
+
+pub type Precedence = ((Bool, Bool, Bool, Bool, Bool), Int, Bool, Int)
 
 // Of two conditions that hold, the one with the greater key wins. The widths are ordered so that a
 // range wins over any range that contains it.
-pub fn precedence(condition: Condition) -> (Bool, Bool, Int, Bool, Int) {
+pub fn precedence(condition: Condition) -> Precedence {
   (has_end, end) = if condition.below_width is some(width) {
     (true, Int(width))
   } else {
     (false, 0)
   }
 
-  (condition.focus, condition.hover, condition.from_width, has_end, -end)
+  states =
+    (condition.disabled, condition.active, condition.focus, condition.hover, condition.checked)
+  (states, condition.from_width, has_end, -end)
 }
 
 // A variant never loses to the style or variant that it's nested in.
@@ -47,12 +66,22 @@ pub proof fn nesting_never_weakens(outer: Condition, inner: Condition) {
   }
 }
 
-// A screen, and the state of one element on it.
-pub spec data Screen { width: Width, hover: Bool, focus: Bool }
+// A screen, and the state of one element on it as a browser reports it.
+pub spec data Screen {
+  width: Width,
+  hover: Bool,
+  focus: Bool,
+  active: Bool,
+  checked: Bool,
+  disabled: Bool,
+}
 
 pub spec fn holds(condition: Condition, screen: Screen) -> Bool {
-  (screen.hover or not condition.hover)
+  ((screen.hover and not screen.disabled) or not condition.hover)
     and (screen.focus or not condition.focus)
+    and ((screen.active and not screen.disabled) or not condition.active)
+    and (screen.checked or not condition.checked)
+    and (screen.disabled or not condition.disabled)
     and screen.width >= condition.from_width
     and not (condition.below_width is some(end) and screen.width >= end)
 }

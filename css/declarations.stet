@@ -1,5 +1,5 @@
 // The unit that gets a class and a rule.
-import ./conditions { Condition, precedence }
+import ./conditions { Condition, Precedence, precedence }
 import ./longhands { Longhand }
 
 // One declaration overrides another if they have the same slot.
@@ -10,7 +10,7 @@ pub data Declaration { slot: Slot, value: Text }
 
 // The sort key for a sheet's rules. Different declarations never tie, so the order in which they
 // were registered leaves no trace.
-pub fn sheet_order(declaration: Declaration) -> ((Bool, Bool, Int, Bool, Int), Int, Str) {
+pub fn sheet_order(declaration: Declaration) -> (Precedence, Int, Str) {
   (precedence(declaration.slot.condition), Int(declaration.slot.longhand), declaration.value)
 }
 
@@ -34,16 +34,11 @@ pub proof fn a_browser_follows_precedence(rules: [Declaration], i: Size, j: Size
 
 // This follows the list in README.md.
 spec fn beats(a: Condition, b: Condition) -> Bool {
-  if state_rank(a) != state_rank(b) { return state_rank(a) > state_rank(b) }
+  if a.disabled != b.disabled { return a.disabled }
+  if a.active != b.active { return a.active }
+  if a.focus != b.focus { return a.focus }
+  if a.hover != b.hover { return a.hover }
+  if a.checked != b.checked { return a.checked }
   if a.from_width != b.from_width { return a.from_width > b.from_width }
   a.below_width is some(end) and not (b.below_width is some(other) and other <= end)
-}
-
-spec fn state_rank(condition: Condition) -> Int {
-  match (condition.hover, condition.focus) {
-    (true, true) => 3
-    (false, true) => 2
-    (true, false) => 1
-    (false, false) => 0
-  }
 }

@@ -17,6 +17,9 @@ pub type Property =
   // Variants, whose properties only apply under a condition. They can be nested.
   | hover(List<Property>)
   | focus(List<Property>)
+  | active(List<Property>)
+  | checked(List<Property>)
+  | disabled(List<Property>)
   | from_width(Width, List<Property>)
   | below_width(Width, List<Property>)
   // Spacing. The _x shorthands set the left and right, and the _y ones the top and bottom.
@@ -168,6 +171,9 @@ pub fn expand(property: Property) -> List<Declaration> {
   match property {
     :hover(inner) => only_when(Condition { hover: true }, inner.flat_map(expand))
     :focus(inner) => only_when(Condition { focus: true }, inner.flat_map(expand))
+    :active(inner) => only_when(Condition { active: true }, inner.flat_map(expand))
+    :checked(inner) => only_when(Condition { checked: true }, inner.flat_map(expand))
+    :disabled(inner) => only_when(Condition { disabled: true }, inner.flat_map(expand))
     :from_width(width, inner) => only_when(Condition { from_width: width }, inner.flat_map(expand))
     :below_width(width, inner) =>
       only_when(Condition { below_width: width }, inner.flat_map(expand))
@@ -288,8 +294,8 @@ fn set_line(line: Line, width: Thickness, style: LineStyle?, color: Color) -> Li
 // Turns the name of a case, such as space_between, into its CSS keyword.
 fn keyword(name: Str?) -> Text { (name else "none").replace("_", "-") }
 
-// Leaves out what applies to no screen. That's not a mistake, since a list with width variants of
-// its own can be reused inside another.
+// Leaves out what can never apply. That's not a mistake, since a list with variants of its own can
+// be reused inside another.
 fn only_when(outer: Condition, declarations: [Declaration]) -> List<Declaration> {
   claim every screen: Screen {
     applied(result, screen) == if holds(outer, screen) { applied(declarations, screen) } else { [] }

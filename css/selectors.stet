@@ -9,12 +9,18 @@ pub fn states_css(condition: Condition) -> Text {
   var states = ""
   if condition.hover { states.add(":hover") }
   if condition.focus { states.add(":focus") }
+  if condition.active { states.add(":active") }
+  if condition.checked { states.add(":checked") }
+  if condition.disabled { states.add(":disabled") }
+
+  // This can't be `:enabled`, which a link doesn't match.
+  if condition.hover or condition.active { states.add(":not(:disabled)") }
   if states.is_empty() { "" } else { ":where({states})" }
 }
 
 // These say what that text is.
 
-spec type PseudoClass = hover | focus
+spec type PseudoClass = hover | focus | active | checked | disabled | not_disabled
 
 pub spec fn spelled_states(condition: Condition) -> [u8] {
   states = pseudo_classes(condition).flat_map(state => spelled_pseudo_class(state))
@@ -22,7 +28,12 @@ pub spec fn spelled_states(condition: Condition) -> [u8] {
 }
 
 spec fn pseudo_classes(condition: Condition) -> [PseudoClass] {
-  only_if(condition.hover, :hover) + only_if(condition.focus, :focus)
+  only_if(condition.hover, :hover)
+    + only_if(condition.focus, :focus)
+    + only_if(condition.active, :active)
+    + only_if(condition.checked, :checked)
+    + only_if(condition.disabled, :disabled)
+    + only_if(condition.hover or condition.active, :not_disabled)
 }
 
 spec fn only_if(is_needed: Bool, state: PseudoClass) -> [PseudoClass] {
@@ -33,5 +44,9 @@ spec fn spelled_pseudo_class(state: PseudoClass) -> [u8] {
   match state {
     :hover => ":hover"
     :focus => ":focus"
+    :active => ":active"
+    :checked => ":checked"
+    :disabled => ":disabled"
+    :not_disabled => ":not(:disabled)"
   }
 }

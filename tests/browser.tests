@@ -4,11 +4,20 @@ import atomcss { Offset, Property, RawValue, Shadow, Sheet, Style }
 import random
 import ./reader { Rule, parse_sheet, pseudo_class_parts }
 
-data Screen { width: Int, hover: Bool, focus: Bool }
+// A disabled control can still be hovered and active.
+pub data Screen {
+  width: Int = 800,
+  hover: Bool = false,
+  focus: Bool = false,
+  active: Bool = false,
+  checked: Bool = false,
+  disabled: Bool = false,
+  is_control: Bool = true,  // A link isn't one, so it's neither enabled nor disabled.
+}
 
 // What the author wrote
 
-type Variant = hover | focus | from(Size) | below(Size)
+type Variant = hover | focus | active | checked | disabled | from(Size) | below(Size)
 type Target = margin | margin_x | margin_y | margin_top | margin_left | fonts | shadows | image
 data Line { variants: List<Variant>, target: Target, number: u8 }
 
@@ -34,24 +43,26 @@ fn value_of(line: Line) -> Text {
 
 fn holds(variant: Variant, screen: Screen) -> Bool {
   match variant {
-    :hover => screen.hover
+    :hover => screen.hover and not screen.disabled
     :focus => screen.focus
+    :active => screen.active and not screen.disabled
+    :checked => screen.checked
+    :disabled => screen.disabled
     :from(width) => screen.width >= width
     :below(width) => screen.width < width
   }
 }
 
 // This follows the list in README.md.
-fn strength(line: Line) -> (Int, Int, Int) {
-  var state = 0, from = 0, below = Int.max_value()
-  if line.variants.has(:hover) { state += 1 }
-  if line.variants.has(:focus) { state += 2 }
+fn strength(line: Line) -> (List<Bool>, Int, Int) {
+  ranked: List<Variant> = [:disabled, :active, :focus, :hover, :checked]
+  var from = 0, below = Int.max_value()
   for variant in line.variants {
     if variant is :from(width) { from = max(from, width) }
     if variant is :below(width) { below = min(below, width) }
   }
 
-  (state, from, -below)
+  (ranked.map(variant => line.variants.has(variant)), from, -below)
 }
 
 fn intended(lines: [Line], screen: Screen) -> Map<Text, Text> {
@@ -83,6 +94,11 @@ fn state_holds(state: Str, screen: Screen) -> Bool {
   match name {
     "hover" => screen.hover
     "focus" => screen.focus
+    "active" => screen.active
+    "checked" => screen.checked
+    "disabled" => screen.disabled
+    "enabled" => screen.is_control and not screen.disabled
+    "not" => not inner.all(part => state_holds(part, screen))
     "where" => inner.all(part => state_holds(part, screen))
     else => panic("not a pseudo-class: {state}")
   }
@@ -95,7 +111,7 @@ fn specificity(state: Str) -> Int {
 }
 
 // A more specific selector wins, and then a later rule.
-fn shown(rules: [Rule], classes: Str, screen: Screen) -> Map<Text, Text> {
+pub fn shown(rules: [Rule], classes: Str, screen: Screen) -> Map<Text, Text> {
   var look = Map<Text, Text>()
   for rule in rules
       .filter(rule => classes.words().has(rule.class))
@@ -114,6 +130,9 @@ fn random_line(edit rng: random.Rng) -> Line {
   variants: List<Variant> = [
     :hover,
     :focus,
+    :active,
+    :checked,
+    :disabled,
     :from(0),
     :from(90),
     :from(600),
@@ -125,6 +144,10 @@ fn random_line(edit rng: random.Rng) -> Line {
     target: Target.all[rng.below(Target.all.size)],
     number: u8(rng.below(3)),
   }
+}
+
+fn random_screen(edit rng: random.Rng) -> Screen {
+  Screen { active: rng.below(2) == 0, checked: rng.below(2) == 0, disabled: rng.below(3) == 0 }
 }
 
 fn to_property(line: Line) -> Property {
@@ -148,6 +171,9 @@ fn to_property(line: Line) -> Property {
     property = match variant {
       :hover => :hover([property])
       :focus => :focus([property])
+      :active => :active([property])
+      :checked => :checked([property])
+      :disabled => :disabled([property])
       :from(width) => :from_width(width, [property])
       :below(width) => :below_width(width, [property])
     }
@@ -168,7 +194,7 @@ test "every element looks as its author meant, on every screen" (seed: u64) {
   for (lines, classes) in elements {
     for width in [0, 89, 90, 599, 600, 999, 1000] {
       for (hover, focus) in [(false, false), (true, false), (false, true), (true, true)] {
-        screen = Screen { width, hover, focus }
+        screen = Screen { ..random_screen(edit rng), width, hover, focus }
         expect shown(rules, classes, screen) == intended(lines, screen)
       }
     }
@@ -178,4 +204,15 @@ test "every element looks as its author meant, on every screen" (seed: u64) {
   used = Set.of(elements.flat_map(((_, classes)) => classes.words().map(class => Text(class))))
   expect rules.map(rule => rule.class).sorted() == used.keys().sorted()
   expect Set.of(rules.map(rule => Rule { ..rule, class: "" })).size == rules.size
+}
+
+test "a disabled element looks the same whether or not it's pointed at or pressed" (seed: u64) {
+  var rng = random.new(seed), sheet = Sheet()
+  classes = sheet.register(Style.of(List.filled_by(30, _ => to_property(random_line(edit rng)))))
+  rules = parse_sheet(sheet.css())
+  at_rest = Screen { ..random_screen(edit rng), disabled: true, hover: false, active: false }
+  for (hover, active) in [(true, false), (false, true), (true, true)] {
+    expect shown(rules, classes, Screen { ..at_rest, hover, active })
+      == shown(rules, classes, at_rest)
+  }
 }

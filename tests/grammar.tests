@@ -119,11 +119,14 @@ test suits {
   "colour", "#000000"                      => false
 }
 
+fn is_variant(property: Property) -> Bool {
+  property is :hover(_) | :focus(_) | :active(_) | :checked(_) | :disabled(_)
+    or property is :from_width(..) | :below_width(..)
+}
+
 test "every typed property writes values that a browser accepts" (properties: [Property; 50]) {
   for property in properties {
-    if property is :raw(..) | :hover(_) | :focus(_) | :from_width(..) | :below_width(..) {
-      continue
-    }
+    if property is :raw(..) or is_variant(property) { continue }
 
     parts = Style.of([property]).declarations()
     expect not parts.is_empty()

@@ -68,12 +68,12 @@ test "rules come in order of precedence, whatever order they were written in" {
     @media (width >= 1000px) \{
       .sw1000-margin_top-1px \{ margin-top: 1px }
     }
-    .sh-margin_top-1px:where(:hover) \{ margin-top: 1px }
+    .sh-margin_top-1px:where(:hover:not(:disabled)) \{ margin-top: 1px }
     @media (width >= 600px) \{
-      .shw600-margin_top-1px:where(:hover) \{ margin-top: 1px }
+      .shw600-margin_top-1px:where(:hover:not(:disabled)) \{ margin-top: 1px }
     }
     .sf-margin_top-1px:where(:focus) \{ margin-top: 1px }
-    .shf-margin_top-1px:where(:hover:focus) \{ margin-top: 1px }
+    .shf-margin_top-1px:where(:hover:focus:not(:disabled)) \{ margin-top: 1px }
 
     """
 }
