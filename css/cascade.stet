@@ -1,5 +1,5 @@
 // Decides which declarations are left when styles are combined.
-import ./conditions { Condition }
+import ./conditions { Condition, normalized }
 import ./declarations { Declaration, Slot, is_in_sheet_order, sheet_order }
 import ./longhands { Longhand }
 import ./properties { Property, expand }
@@ -47,10 +47,17 @@ pub fn Style.combine(styles: [Style]) -> Style {
 }
 
 // Returns the value that the style gives a longhand under exactly this condition, as CSS writes it.
+// Focus visible is the same condition with or without focus.
 pub fn Style.get(self, longhand: Longhand, condition: Condition = Condition {}) -> Str? {
-  claim result == @value_of(Slot { condition, longhand })
+  spec stored = if condition.focus_visible {
+    Condition { ..condition, focus: true }
+  } else {
+    condition
+  }
 
-  try @values.get(Slot { condition, longhand })
+  claim result == @value_of(Slot { condition: stored, longhand })
+
+  try @values.get(Slot { condition: normalized(condition), longhand })
 }
 
 // Returns the style's declarations, in the order that their rules have in any sheet.

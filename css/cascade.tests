@@ -38,13 +38,22 @@ test "a shorthand meets its part under a variant" {
   expect whole.then(part).get(:margin_top, Condition { hover: true }) == "1px"
 }
 
-type Variant = hover | focus | active | checked | disabled | from_width | below_width
+type Variant =
+  | hover
+  | focus
+  | focus_visible
+  | active
+  | checked
+  | disabled
+  | from_width
+  | below_width
 
 fn Variant.around(self, properties: List<Property>) -> Style {
   Style.of([
     match self {
       :hover => :hover(properties)
       :focus => :focus(properties)
+      :focus_visible => :focus_visible(properties)
       :active => :active(properties)
       :checked => :checked(properties)
       :disabled => :disabled(properties)

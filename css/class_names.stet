@@ -24,6 +24,7 @@ fn condition_code(condition: Condition) -> Text {
   var code = ""
   if condition.hover { code.add("h") }
   if condition.focus { code.add("f") }
+  if condition.focus_visible { code.add("v") }
   if condition.active { code.add("a") }
   if condition.checked { code.add("c") }
   if condition.disabled { code.add("d") }
@@ -83,6 +84,7 @@ pub spec fn spelled_name(declaration: Declaration) -> [u8] {
 spec fn spelled_condition(condition: Condition) -> [u8] {
   letter(condition.hover, 'h')
     + letter(condition.focus, 'f')
+    + letter(condition.focus_visible, 'v')
     + letter(condition.active, 'a')
     + letter(condition.checked, 'c')
     + letter(condition.disabled, 'd')

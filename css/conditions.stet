@@ -9,11 +9,18 @@ pub type Width = Int where it >= 0
 pub data Condition {
   hover: Bool = false,
   focus: Bool = false,
+  focus_visible: Bool = false,
   active: Bool = false,
   checked: Bool = false,
   disabled: Bool = false,
   from_width: Width = 0,
   below_width: Width? = none,
+}
+
+// Visible focus implies focus, so that condition could be written in two ways. A style always uses
+// the one that names both.
+pub fn normalized(condition: Condition) -> Condition {
+  Condition { ..condition, focus: condition.focus or condition.focus_visible }
 }
 
 // Returns the condition that holds when both of these do, or none if they never hold together.
@@ -33,6 +40,7 @@ pub fn both(a: Condition, b: Condition) -> Condition? {
   joint = Condition {
     hover: a.hover or b.hover,
     focus: a.focus or b.focus,
+    focus_visible: a.focus_visible or b.focus_visible,
     active: a.active or b.active,
     checked: a.checked or b.checked,
     disabled: a.disabled or b.disabled,
@@ -40,10 +48,10 @@ pub fn both(a: Condition, b: Condition) -> Condition? {
     below_width,
   }
 
-  if joint.disabled and (joint.hover or joint.active) { none } else { joint }
+  if joint.disabled and (joint.hover or joint.active) { none } else { normalized(joint) }
 }
 
-pub type Precedence = ((Bool, Bool, Bool, Bool, Bool), Int, Bool, Int)
+pub type Precedence = ((Bool, Bool, Bool, Bool, Bool, Bool), Int, Bool, Int)
 
 // Of two conditions that hold, the one with the greater key wins. The widths are ordered so that a
 // range wins over any range that contains it.
@@ -54,8 +62,14 @@ pub fn precedence(condition: Condition) -> Precedence {
     (false, 0)
   }
 
-  states =
-    (condition.disabled, condition.active, condition.focus, condition.hover, condition.checked)
+  states = (
+    condition.disabled,
+    condition.active,
+    condition.focus_visible,
+    condition.focus,
+    condition.hover,
+    condition.checked,
+  )
   (states, condition.from_width, has_end, -end)
 }
 
@@ -71,6 +85,7 @@ pub spec data Screen {
   width: Width,
   hover: Bool,
   focus: Bool,
+  focus_visible: Bool,
   active: Bool,
   checked: Bool,
   disabled: Bool,
@@ -78,7 +93,8 @@ pub spec data Screen {
 
 pub spec fn holds(condition: Condition, screen: Screen) -> Bool {
   ((screen.hover and not screen.disabled) or not condition.hover)
-    and (screen.focus or not condition.focus)
+    and (screen.focus or screen.focus_visible or not condition.focus)
+    and (screen.focus_visible or not condition.focus_visible)
     and ((screen.active and not screen.disabled) or not condition.active)
     and (screen.checked or not condition.checked)
     and (screen.disabled or not condition.disabled)

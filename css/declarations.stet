@@ -36,6 +36,7 @@ pub proof fn a_browser_follows_precedence(rules: [Declaration], i: Size, j: Size
 spec fn beats(a: Condition, b: Condition) -> Bool {
   if a.disabled != b.disabled { return a.disabled }
   if a.active != b.active { return a.active }
+  if a.focus_visible != b.focus_visible { return a.focus_visible }
   if a.focus != b.focus { return a.focus }
   if a.hover != b.hover { return a.hover }
   if a.checked != b.checked { return a.checked }

@@ -17,6 +17,7 @@ pub type Property =
   // Variants, whose properties only apply under a condition. They can be nested.
   | hover(List<Property>)
   | focus(List<Property>)
+  | focus_visible(List<Property>)
   | active(List<Property>)
   | checked(List<Property>)
   | disabled(List<Property>)
@@ -171,6 +172,7 @@ pub fn expand(property: Property) -> List<Declaration> {
   match property {
     :hover(inner) => only_when(Condition { hover: true }, inner.flat_map(expand))
     :focus(inner) => only_when(Condition { focus: true }, inner.flat_map(expand))
+    :focus_visible(inner) => only_when(Condition { focus_visible: true }, inner.flat_map(expand))
     :active(inner) => only_when(Condition { active: true }, inner.flat_map(expand))
     :checked(inner) => only_when(Condition { checked: true }, inner.flat_map(expand))
     :disabled(inner) => only_when(Condition { disabled: true }, inner.flat_map(expand))

@@ -9,6 +9,7 @@ pub fn states_css(condition: Condition) -> Text {
   var states = ""
   if condition.hover { states.add(":hover") }
   if condition.focus { states.add(":focus") }
+  if condition.focus_visible { states.add(":focus-visible") }
   if condition.active { states.add(":active") }
   if condition.checked { states.add(":checked") }
   if condition.disabled { states.add(":disabled") }
@@ -20,7 +21,7 @@ pub fn states_css(condition: Condition) -> Text {
 
 // These say what that text is.
 
-spec type PseudoClass = hover | focus | active | checked | disabled | not_disabled
+spec type PseudoClass = hover | focus | focus_visible | active | checked | disabled | not_disabled
 
 pub spec fn spelled_states(condition: Condition) -> [u8] {
   states = pseudo_classes(condition).flat_map(state => spelled_pseudo_class(state))
@@ -30,6 +31,7 @@ pub spec fn spelled_states(condition: Condition) -> [u8] {
 spec fn pseudo_classes(condition: Condition) -> [PseudoClass] {
   only_if(condition.hover, :hover)
     + only_if(condition.focus, :focus)
+    + only_if(condition.focus_visible, :focus_visible)
     + only_if(condition.active, :active)
     + only_if(condition.checked, :checked)
     + only_if(condition.disabled, :disabled)
@@ -44,6 +46,7 @@ spec fn spelled_pseudo_class(state: PseudoClass) -> [u8] {
   match state {
     :hover => ":hover"
     :focus => ":focus"
+    :focus_visible => ":focus-visible"
     :active => ":active"
     :checked => ":checked"
     :disabled => ":disabled"

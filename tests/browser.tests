@@ -9,6 +9,7 @@ pub data Screen {
   width: Int = 800,
   hover: Bool = false,
   focus: Bool = false,
+  focus_visible: Bool = false,  // A browser only reports this along with focus.
   active: Bool = false,
   checked: Bool = false,
   disabled: Bool = false,
@@ -17,7 +18,16 @@ pub data Screen {
 
 // What the author wrote
 
-type Variant = hover | focus | active | checked | disabled | from(Size) | below(Size)
+type Variant =
+  | hover
+  | focus
+  | focus_visible
+  | active
+  | checked
+  | disabled
+  | from(Size)
+  | below(Size)
+
 type Target = margin | margin_x | margin_y | margin_top | margin_left | fonts | shadows | image
 data Line { variants: List<Variant>, target: Target, number: u8 }
 
@@ -45,6 +55,7 @@ fn holds(variant: Variant, screen: Screen) -> Bool {
   match variant {
     :hover => screen.hover and not screen.disabled
     :focus => screen.focus
+    :focus_visible => screen.focus_visible
     :active => screen.active and not screen.disabled
     :checked => screen.checked
     :disabled => screen.disabled
@@ -55,14 +66,16 @@ fn holds(variant: Variant, screen: Screen) -> Bool {
 
 // This follows the list in README.md.
 fn strength(line: Line) -> (List<Bool>, Int, Int) {
-  ranked: List<Variant> = [:disabled, :active, :focus, :hover, :checked]
+  ranked: List<Variant> = [:disabled, :active, :focus_visible, :focus, :hover, :checked]
   var from = 0, below = Int.max_value()
   for variant in line.variants {
     if variant is :from(width) { from = max(from, width) }
     if variant is :below(width) { below = min(below, width) }
   }
 
-  (ranked.map(variant => line.variants.has(variant)), from, -below)
+  var named = copy line.variants
+  if named.has(:focus_visible) { named.push(:focus) }
+  (ranked.map(variant => named.has(variant)), from, -below)
 }
 
 fn intended(lines: [Line], screen: Screen) -> Map<Text, Text> {
@@ -94,6 +107,7 @@ fn state_holds(state: Str, screen: Screen) -> Bool {
   match name {
     "hover" => screen.hover
     "focus" => screen.focus
+    "focus-visible" => screen.focus_visible
     "active" => screen.active
     "checked" => screen.checked
     "disabled" => screen.disabled
@@ -130,6 +144,7 @@ fn random_line(edit rng: random.Rng) -> Line {
   variants: List<Variant> = [
     :hover,
     :focus,
+    :focus_visible,
     :active,
     :checked,
     :disabled,
@@ -146,8 +161,14 @@ fn random_line(edit rng: random.Rng) -> Line {
   }
 }
 
-fn random_screen(edit rng: random.Rng) -> Screen {
-  Screen { active: rng.below(2) == 0, checked: rng.below(2) == 0, disabled: rng.below(3) == 0 }
+fn random_screen(edit rng: random.Rng, focus: Bool) -> Screen {
+  Screen {
+    focus,
+    focus_visible: focus and rng.below(2) == 0,
+    active: rng.below(2) == 0,
+    checked: rng.below(2) == 0,
+    disabled: rng.below(3) == 0,
+  }
 }
 
 fn to_property(line: Line) -> Property {
@@ -171,6 +192,7 @@ fn to_property(line: Line) -> Property {
     property = match variant {
       :hover => :hover([property])
       :focus => :focus([property])
+      :focus_visible => :focus_visible([property])
       :active => :active([property])
       :checked => :checked([property])
       :disabled => :disabled([property])
@@ -194,7 +216,7 @@ test "every element looks as its author meant, on every screen" (seed: u64) {
   for (lines, classes) in elements {
     for width in [0, 89, 90, 599, 600, 999, 1000] {
       for (hover, focus) in [(false, false), (true, false), (false, true), (true, true)] {
-        screen = Screen { ..random_screen(edit rng), width, hover, focus }
+        screen = Screen { ..random_screen(edit rng, focus), width, hover }
         expect shown(rules, classes, screen) == intended(lines, screen)
       }
     }
@@ -210,7 +232,8 @@ test "a disabled element looks the same whether or not it's pointed at or presse
   var rng = random.new(seed), sheet = Sheet()
   classes = sheet.register(Style.of(List.filled_by(30, _ => to_property(random_line(edit rng)))))
   rules = parse_sheet(sheet.css())
-  at_rest = Screen { ..random_screen(edit rng), disabled: true, hover: false, active: false }
+  focus = rng.below(2) == 0
+  at_rest = Screen { ..random_screen(edit rng, focus), disabled: true, hover: false, active: false }
   for (hover, active) in [(true, false), (false, true), (true, true)] {
     expect shown(rules, classes, Screen { ..at_rest, hover, active })
       == shown(rules, classes, at_rest)

@@ -120,7 +120,7 @@ test suits {
 }
 
 fn is_variant(property: Property) -> Bool {
-  property is :hover(_) | :focus(_) | :active(_) | :checked(_) | :disabled(_)
+  property is :hover(_) | :focus(_) | :focus_visible(_) | :active(_) | :checked(_) | :disabled(_)
     or property is :from_width(..) | :below_width(..)
 }
 

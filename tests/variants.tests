@@ -1,5 +1,5 @@
 // Worked examples of what a visitor sees, as the small browser reads it from the sheet's text.
-import atomcss { Property, RawValue, Sheet, Style }
+import atomcss { Condition, Property, RawValue, Sheet, Style }
 import ./browser { Screen, shown }
 import ./reader { parse_sheet }
 
@@ -57,6 +57,49 @@ test "a link keeps its hover and active looks" {
 test "active alone beats hover and focus together" {
   style = Style.of([:active([color("navy")]), :hover([:focus([color("red")])])])
   expect shows(style, "color", Screen { hover: true, focus: true, active: true }) == "navy"
+}
+
+const ring = Style.of([:focus_visible([:raw(:outline_color, "green")])])
+  .then(Style.of([:hover([:focus([:raw(:outline_color, "red")])])]))
+
+test "focus visible beats hover and focus together" {
+  screen = Screen { hover: true, focus: true }
+  expect shows(ring, "outline-color", Screen { ..screen, focus_visible: true }) == "green"
+  expect shows(ring, "outline-color", screen) == "red"
+}
+
+const all_sides = Style.of([:focus([:focus_visible([:margin(:px(1))])])])
+const top = Style.of([:focus_visible([:margin_top(:px(2))])])
+
+test "focus visible is the same condition with or without focus" {
+  var sheet = Sheet()
+  classes = sheet.register(all_sides.then(top)).words().map(class => Text(class))
+  expect classes.size == 4
+  expect classes.has(sheet.register(top))
+  expect shown(parse_sheet(sheet.css()), classes.join(" "), Screen {
+    focus: true,
+    focus_visible: true,
+  })
+    == Map.of_pairs([
+      ("margin-top", "2px"),
+      ("margin-right", "1px"),
+      ("margin-bottom", "1px"),
+      ("margin-left", "1px"),
+    ])
+
+  expect sheet.register(top.then(all_sides)) == sheet.register(all_sides)
+}
+
+test "a lookup finds focus visible whether or not it names focus" {
+  style = all_sides.then(top)
+  expect style.get(:margin_top, Condition { focus_visible: true }) == "2px"
+  expect style.get(:margin_top, Condition { focus: true, focus_visible: true }) == "2px"
+  expect style.get(:margin_top, Condition { focus: true }) is none
+}
+
+test "a listed declaration names both focus visible and focus" {
+  expect top.declarations().map(part => part.slot.condition)
+    == [Condition { focus: true, focus_visible: true }]
 }
 
 const impossible =
