@@ -21,6 +21,7 @@ pub type Declaration = declarations.Declaration
 pub type Slot = declarations.Slot
 pub type Longhand = longhands.Longhand
 pub type Condition = conditions.Condition
+pub type Scheme = conditions.Scheme
 pub type Width = conditions.Width
 
 pub type Number = lengths.Number

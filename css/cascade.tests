@@ -45,6 +45,9 @@ type Variant =
   | active
   | checked
   | disabled
+  | dark
+  | light
+  | reduced_motion
   | from_width
   | below_width
 
@@ -57,6 +60,9 @@ fn Variant.around(self, properties: List<Property>) -> Style {
       :active => :active(properties)
       :checked => :checked(properties)
       :disabled => :disabled(properties)
+      :dark => :dark(properties)
+      :light => :light(properties)
+      :reduced_motion => :reduced_motion(properties)
       :from_width => :from_width(600, properties)
       :below_width => :below_width(600, properties)
     },

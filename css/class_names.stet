@@ -28,6 +28,9 @@ fn condition_code(condition: Condition) -> Text {
   if condition.active { code.add("a") }
   if condition.checked { code.add("c") }
   if condition.disabled { code.add("d") }
+  if condition.scheme == :dark { code.add("k") }
+  if condition.scheme == :light { code.add("l") }
+  if condition.reduced_motion { code.add("r") }
   if condition.from_width > 0 { code.add("w{condition.from_width}") }
   if condition.below_width is some(width) { code.add("b{width}") }
   code
@@ -88,6 +91,9 @@ spec fn spelled_condition(condition: Condition) -> [u8] {
     + letter(condition.active, 'a')
     + letter(condition.checked, 'c')
     + letter(condition.disabled, 'd')
+    + letter(condition.scheme == :dark, 'k')
+    + letter(condition.scheme == :light, 'l')
+    + letter(condition.reduced_motion, 'r')
     + spelled_widths(condition)
 }
 

@@ -5,14 +5,16 @@ fn top_margin_class(condition: Condition, value: Str) -> Text {
 }
 
 test top_margin_class {
-  Condition {}, "8px"                                   => "s-margin_top-8px"
-  Condition {}, "-1.5%"                                 => "s-margin_top--1_2e5_25"
-  Condition {}, "A_é"                                   => "s-margin_top-_41_5f_c3_a9"
-  Condition { hover: true, from_width: 600 }, "8px"     => "shw600-margin_top-8px"
-  Condition { focus: true, below_width: 900 }, "8px"    => "sfb900-margin_top-8px"
-  Condition { focus: true, focus_visible: true }, "8px" => "sfv-margin_top-8px"
-  Condition { hover: true, active: true }, "8px"        => "sha-margin_top-8px"
-  Condition { checked: true, disabled: true }, "8px"    => "scd-margin_top-8px"
+  Condition {}, "8px"                                       => "s-margin_top-8px"
+  Condition {}, "-1.5%"                                     => "s-margin_top--1_2e5_25"
+  Condition {}, "A_é"                                       => "s-margin_top-_41_5f_c3_a9"
+  Condition { hover: true, from_width: 600 }, "8px"         => "shw600-margin_top-8px"
+  Condition { focus: true, below_width: 900 }, "8px"        => "sfb900-margin_top-8px"
+  Condition { focus: true, focus_visible: true }, "8px"     => "sfv-margin_top-8px"
+  Condition { hover: true, active: true }, "8px"            => "sha-margin_top-8px"
+  Condition { checked: true, disabled: true }, "8px"        => "scd-margin_top-8px"
+  Condition { scheme: :dark, from_width: 600 }, "8px"       => "skw600-margin_top-8px"
+  Condition { scheme: :light, reduced_motion: true }, "8px" => "slr-margin_top-8px"
 }
 
 test "a name needs no escaping in CSS or HTML, and has no capitals" (declaration: Declaration) {

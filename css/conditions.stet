@@ -3,6 +3,9 @@
 // A screen's width in CSS pixels.
 pub type Width = Int where it >= 0
 
+// The color scheme that a reader prefers. A browser always reports one of the two.
+pub type Scheme = light | dark
+
 // A condition holds when all of its parts do, so the default one always holds. The widths include
 // from_width but not below_width, so that two ranges can meet with no gap or overlap. Hover and
 // active never hold for a disabled element.
@@ -13,6 +16,8 @@ pub data Condition {
   active: Bool = false,
   checked: Bool = false,
   disabled: Bool = false,
+  scheme: Scheme? = none,
+  reduced_motion: Bool = false,
   from_width: Width = 0,
   below_width: Width? = none,
 }
@@ -36,6 +41,7 @@ pub fn both(a: Condition, b: Condition) -> Condition? {
   }
 
   if below_width is some(end) and end <= from_width { return none }
+  if a.scheme is some(first) and b.scheme is some(second) and first != second { return none }
 
   joint = Condition {
     hover: a.hover or b.hover,
@@ -44,6 +50,8 @@ pub fn both(a: Condition, b: Condition) -> Condition? {
     active: a.active or b.active,
     checked: a.checked or b.checked,
     disabled: a.disabled or b.disabled,
+    scheme: a.scheme else b.scheme,
+    reduced_motion: a.reduced_motion or b.reduced_motion,
     from_width,
     below_width,
   }
@@ -51,10 +59,11 @@ pub fn both(a: Condition, b: Condition) -> Condition? {
   if joint.disabled and (joint.hover or joint.active) { none } else { normalized(joint) }
 }
 
-pub type Precedence = ((Bool, Bool, Bool, Bool, Bool, Bool), Int, Bool, Int)
+pub type Precedence = ((Bool, Bool, Bool, Bool, Bool, Bool, Bool, Bool, Bool), Int, Bool, Int)
 
 // Of two conditions that hold, the one with the greater key wins. The widths are ordered so that a
-// range wins over any range that contains it.
+// range wins over any range that contains it. Dark and light never both hold, and are only told
+// apart to give their rules a fixed order.
 pub fn precedence(condition: Condition) -> Precedence {
   (has_end, end) = if condition.below_width is some(width) {
     (true, Int(width))
@@ -62,15 +71,18 @@ pub fn precedence(condition: Condition) -> Precedence {
     (false, 0)
   }
 
-  states = (
+  variants = (
+    condition.reduced_motion,
     condition.disabled,
     condition.active,
     condition.focus_visible,
     condition.focus,
     condition.hover,
     condition.checked,
+    condition.scheme == :dark,
+    condition.scheme == :light,
   )
-  (states, condition.from_width, has_end, -end)
+  (variants, condition.from_width, has_end, -end)
 }
 
 // A variant never loses to the style or variant that it's nested in.
@@ -80,7 +92,7 @@ pub proof fn nesting_never_weakens(outer: Condition, inner: Condition) {
   }
 }
 
-// A screen, and the state of one element on it as a browser reports it.
+// A screen, its reader's preferences, and the state of one element on it, as a browser reports it.
 pub spec data Screen {
   width: Width,
   hover: Bool,
@@ -89,6 +101,8 @@ pub spec data Screen {
   active: Bool,
   checked: Bool,
   disabled: Bool,
+  scheme: Scheme,
+  reduced_motion: Bool,
 }
 
 pub spec fn holds(condition: Condition, screen: Screen) -> Bool {
@@ -98,6 +112,8 @@ pub spec fn holds(condition: Condition, screen: Screen) -> Bool {
     and ((screen.active and not screen.disabled) or not condition.active)
     and (screen.checked or not condition.checked)
     and (screen.disabled or not condition.disabled)
+    and (condition.scheme is none or condition.scheme == screen.scheme)
+    and (screen.reduced_motion or not condition.reduced_motion)
     and screen.width >= condition.from_width
     and not (condition.below_width is some(end) and screen.width >= end)
 }

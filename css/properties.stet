@@ -21,6 +21,9 @@ pub type Property =
   | active(List<Property>)
   | checked(List<Property>)
   | disabled(List<Property>)
+  | dark(List<Property>)
+  | light(List<Property>)
+  | reduced_motion(List<Property>)
   | from_width(Width, List<Property>)
   | below_width(Width, List<Property>)
   // Spacing. The _x shorthands set the left and right, and the _y ones the top and bottom.
@@ -176,6 +179,9 @@ pub fn expand(property: Property) -> List<Declaration> {
     :active(inner) => only_when(Condition { active: true }, inner.flat_map(expand))
     :checked(inner) => only_when(Condition { checked: true }, inner.flat_map(expand))
     :disabled(inner) => only_when(Condition { disabled: true }, inner.flat_map(expand))
+    :dark(inner) => only_when(Condition { scheme: :dark }, inner.flat_map(expand))
+    :light(inner) => only_when(Condition { scheme: :light }, inner.flat_map(expand))
+    :reduced_motion(inner) => only_when(Condition { reduced_motion: true }, inner.flat_map(expand))
     :from_width(width, inner) => only_when(Condition { from_width: width }, inner.flat_map(expand))
     :below_width(width, inner) =>
       only_when(Condition { below_width: width }, inner.flat_map(expand))

@@ -88,6 +88,8 @@ fn media_query(condition: Condition) -> Text? {
   var tests = List<Text>()
   if condition.from_width > 0 { tests.push("(width >= {condition.from_width}px)") }
   if condition.below_width is some(width) { tests.push("(width < {width}px)") }
+  if condition.scheme is some(scheme) { tests.push("(prefers-color-scheme: {scheme.name})") }
+  if condition.reduced_motion { tests.push("(prefers-reduced-motion: reduce)") }
   if tests.is_empty() { none } else { tests.join(" and ") }
 }
 
@@ -119,7 +121,7 @@ pub proof fn other_styles_change_nothing(sheet: Sheet, style: Style) {
   )
 }
 
-// These say what the sheet's text is: each rule once, in order, under its own width's query.
+// These say what the sheet's text is: each rule once, in order, under its own condition's query.
 
 spec fn spelled_sheet(rules: [Declaration]) -> [u8] {
   rules.chunks_by(rule => rule.slot.condition).flat_map(group => spelled_group(group))
@@ -139,6 +141,21 @@ spec fn spelled_lines(rules: [Declaration], indent: [u8]) -> [u8] {
 }
 
 spec fn spelled_query(condition: Condition) -> [u8]? {
+  scheme: [u8]? = match condition.scheme {
+    none => none
+    some(:dark) => "(prefers-color-scheme: dark)"
+    some(:light) => "(prefers-color-scheme: light)"
+  }
+
+  motion: [u8]? = if condition.reduced_motion { "(prefers-reduced-motion: reduce)" } else { none }
+  spelled_and(spelled_and(spelled_range(condition), scheme), motion)
+}
+
+spec fn spelled_and(a: [u8]?, b: [u8]?) -> [u8]? {
+  if a is some(first) and b is some(second) { first + " and " + second } else { a else b }
+}
+
+spec fn spelled_range(condition: Condition) -> [u8]? {
   from = "(width >= " + decimal(condition.from_width) + "px)"
   match (condition.from_width, condition.below_width) {
     (0, none) => none

@@ -13,6 +13,8 @@ pub data Screen {
   active: Bool = false,
   checked: Bool = false,
   disabled: Bool = false,
+  dark: Bool = false,
+  reduced_motion: Bool = false,
   is_control: Bool = true,  // A link isn't one, so it's neither enabled nor disabled.
 }
 
@@ -25,6 +27,9 @@ type Variant =
   | active
   | checked
   | disabled
+  | dark
+  | light
+  | reduced_motion
   | from(Size)
   | below(Size)
 
@@ -59,14 +64,25 @@ fn holds(variant: Variant, screen: Screen) -> Bool {
     :active => screen.active and not screen.disabled
     :checked => screen.checked
     :disabled => screen.disabled
+    :dark => screen.dark
+    :light => not screen.dark
+    :reduced_motion => screen.reduced_motion
     :from(width) => screen.width >= width
     :below(width) => screen.width < width
   }
 }
 
 // This follows the list in README.md.
-fn strength(line: Line) -> (List<Bool>, Int, Int) {
-  ranked: List<Variant> = [:disabled, :active, :focus_visible, :focus, :hover, :checked]
+fn strength(line: Line) -> (List<Bool>, Bool, Int, Int) {
+  ranked: List<Variant> = [
+    :reduced_motion,
+    :disabled,
+    :active,
+    :focus_visible,
+    :focus,
+    :hover,
+    :checked,
+  ]
   var from = 0, below = Int.max_value()
   for variant in line.variants {
     if variant is :from(width) { from = max(from, width) }
@@ -75,7 +91,7 @@ fn strength(line: Line) -> (List<Bool>, Int, Int) {
 
   var named = copy line.variants
   if named.has(:focus_visible) { named.push(:focus) }
-  (ranked.map(variant => named.has(variant)), from, -below)
+  (ranked.map(variant => named.has(variant)), named.has(:dark) or named.has(:light), from, -below)
 }
 
 fn intended(lines: [Line], screen: Screen) -> Map<Text, Text> {
@@ -91,15 +107,22 @@ fn intended(lines: [Line], screen: Screen) -> Map<Text, Text> {
 // What a browser shows
 
 fn media_holds(media: Str, screen: Screen) -> Bool {
-  media == "" or media.split_text(" and ").all(feature => {
-    ["(width", operator, length] = feature.words().list() else panic("not a query: {media}")
-    width = length.trim_suffix("px)").to_int() else panic("not a width: {length}")
-    match operator {
-      ">=" => screen.width >= width
-      "<" => screen.width < width
-      else => panic("not an operator: {operator}")
-    }
-  })
+  media == "" or media.split_text(" and ").all(feature => feature_holds(feature, screen))
+}
+
+fn feature_holds(feature: Str, screen: Screen) -> Bool {
+  match feature.words().list() {
+    ["(prefers-color-scheme:", "dark)"] => screen.dark
+    ["(prefers-color-scheme:", "light)"] => not screen.dark
+    ["(prefers-reduced-motion:", "reduce)"] => screen.reduced_motion
+    ["(width", ">=", length] => screen.width >= pixels_in(length)
+    ["(width", "<", length] => screen.width < pixels_in(length)
+    else => panic("not a query: {feature}")
+  }
+}
+
+fn pixels_in(length: Str) -> Int {
+  length.trim_suffix("px)").to_int() else panic("not a width: {length}")
 }
 
 fn state_holds(state: Str, screen: Screen) -> Bool {
@@ -148,6 +171,9 @@ fn random_line(edit rng: random.Rng) -> Line {
     :active,
     :checked,
     :disabled,
+    :dark,
+    :light,
+    :reduced_motion,
     :from(0),
     :from(90),
     :from(600),
@@ -168,6 +194,8 @@ fn random_screen(edit rng: random.Rng, focus: Bool) -> Screen {
     active: rng.below(2) == 0,
     checked: rng.below(2) == 0,
     disabled: rng.below(3) == 0,
+    dark: rng.below(2) == 0,
+    reduced_motion: rng.below(2) == 0,
   }
 }
 
@@ -196,6 +224,9 @@ fn to_property(line: Line) -> Property {
       :active => :active([property])
       :checked => :checked([property])
       :disabled => :disabled([property])
+      :dark => :dark([property])
+      :light => :light([property])
+      :reduced_motion => :reduced_motion([property])
       :from(width) => :from_width(width, [property])
       :below(width) => :below_width(width, [property])
     }

@@ -121,7 +121,7 @@ test suits {
 
 fn is_variant(property: Property) -> Bool {
   property is :hover(_) | :focus(_) | :focus_visible(_) | :active(_) | :checked(_) | :disabled(_)
-    or property is :from_width(..) | :below_width(..)
+    or property is :dark(_) | :light(_) | :reduced_motion(_) | :from_width(..) | :below_width(..)
 }
 
 test "every typed property writes values that a browser accepts" (properties: [Property; 50]) {

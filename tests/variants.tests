@@ -102,11 +102,93 @@ test "a listed declaration names both focus visible and focus" {
     == [Condition { focus: true, focus_visible: true }]
 }
 
-const impossible =
-  Style.of([:disabled([:hover([color("red")])]), :active([:disabled([color("red")])])])
+const impossible = Style.of([
+  :light([:dark([color("red")])]),
+  :disabled([:hover([color("red")])]),
+  :active([:disabled([color("red")])]),
+])
 
 test "variants that never hold together make no class and no rule" {
   var sheet = Sheet()
   expect sheet.register(impossible) == ""
   expect sheet.css() == ""
+}
+
+const red = color("red")
+
+const six_orders: List<Style> = [
+  Style.of([:dark([:disabled([:from_width(600, [red])])])]),
+  Style.of([:dark([:from_width(600, [:disabled([red])])])]),
+  Style.of([:disabled([:dark([:from_width(600, [red])])])]),
+  Style.of([:disabled([:from_width(600, [:dark([red])])])]),
+  Style.of([:from_width(600, [:dark([:disabled([red])])])]),
+  Style.of([:from_width(600, [:disabled([:dark([red])])])]),
+]
+
+test "three variants make one class and one rule, however they're nested" {
+  var sheet = Sheet()
+  for style in six_orders { expect sheet.register(style) == "sdkw600-color-red" }
+  expect sheet.css() == """
+    @media (width >= 600px) and (prefers-color-scheme: dark) \{
+      .sdkw600-color-red:where(:disabled) \{ color: red }
+    }
+
+    """
+}
+
+const panel = Style.of([
+  :dark([background("black"), :raw(:color_scheme, "dark")]),
+  background("white"),
+  :from_width(600, [background("silver")]),
+  :light([:hover([background("yellow")])]),
+])
+
+fn panel_shows(screen: Screen) -> Text? { shows(panel, "background-color", screen) }
+
+test panel_shows {
+  Screen { width: 599 }                          => "white"
+  Screen { width: 600 }                          => "silver"
+  Screen { width: 599, hover: true }             => "yellow"
+  Screen { width: 600, hover: true }             => "yellow"
+  Screen { dark: true, width: 599 }              => "black"
+  Screen { dark: true, width: 600 }              => "black"
+  Screen { dark: true, width: 599, hover: true } => "black"
+  Screen { dark: true, width: 600, hover: true } => "black"
+}
+
+test "a raw color-scheme under dark shows only with the dark scheme" {
+  expect shows(panel, "color-scheme", Screen { dark: true }) == "dark"
+  expect shows(panel, "color-scheme", Screen {}) is none
+}
+
+const fade = Style.of([:reduced_motion([:raw(:transition_duration, "0s")])]).then(Style.of([
+  :hover([:focus([:active([:from_width(600, [:raw(:transition_duration, "200ms")])])])]),
+]))
+
+test "reduced motion beats any condition without it" {
+  screen = Screen { width: 800, hover: true, focus: true, active: true }
+  expect shows(fade, "transition-duration", Screen { ..screen, reduced_motion: true }) == "0s"
+  expect shows(fade, "transition-duration", screen) == "200ms"
+}
+
+test "a lookup tells the reader's preferences apart" {
+  expect panel.get(:background_color, Condition { scheme: :dark }) == "black"
+  expect panel.get(:background_color, Condition { scheme: :light }) is none
+  expect panel.get(:background_color, Condition { scheme: :light, hover: true }) == "yellow"
+  expect fade.get(:transition_duration, Condition { reduced_motion: true }) == "0s"
+}
+
+test "these styles give one sheet, whether they're registered in order, in reverse or merged" {
+  styles = six_orders
+    + [button, checkbox, ring, all_sides.then(top), top.then(all_sides), impossible, panel, fade]
+  var forward = Sheet(), backward = Sheet(), merged = Sheet()
+  for style in styles { _ = forward.register(style) }
+  for style in reverse styles {
+    var alone = Sheet()
+    expect alone.register(style) == backward.register(style)
+    merged.merge(alone)
+  }
+
+  expect backward.css() == forward.css()
+  expect merged.css() == forward.css()
 }
