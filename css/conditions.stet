@@ -59,30 +59,29 @@ pub fn both(a: Condition, b: Condition) -> Condition? {
   if joint.disabled and (joint.hover or joint.active) { none } else { normalized(joint) }
 }
 
-pub type Precedence = ((Bool, Bool, Bool, Bool, Bool, Bool, Bool, Bool, Bool), Int, Bool, Int)
-
 // Of two conditions that hold, the one with the greater key wins. The widths are ordered so that a
-// range wins over any range that contains it. Dark and light never both hold, and are only told
-// apart to give their rules a fixed order.
-pub fn precedence(condition: Condition) -> Precedence {
-  (has_end, end) = if condition.below_width is some(width) {
-    (true, Int(width))
-  } else {
-    (false, 0)
-  }
+// range wins over any range that contains it.
+pub fn precedence(condition: Condition) -> (Int, Int, Int) {
+  narrowness = if condition.below_width is some(end) { -end } else { Int.min_value() }
+  (rank(condition), condition.from_width, narrowness)
+}
 
-  variants = (
-    condition.reduced_motion,
-    condition.disabled,
-    condition.active,
-    condition.focus_visible,
-    condition.focus,
-    condition.hover,
-    condition.checked,
-    condition.scheme == :dark,
-    condition.scheme == :light,
-  )
-  (variants, condition.from_width, has_end, -end)
+// Each variant outweighs all of those below it together. One number sorts much faster than a tuple
+// of them. Dark and light never both hold, and only differ to give their rules a fixed order.
+fn rank(condition: Condition) -> Int {
+  weight(condition.reduced_motion, 256)
+    + weight(condition.disabled, 128)
+    + weight(condition.active, 64)
+    + weight(condition.focus_visible, 32)
+    + weight(condition.focus, 16)
+    + weight(condition.hover, 8)
+    + weight(condition.checked, 4)
+    + weight(condition.scheme == :dark, 2)
+    + weight(condition.scheme == :light, 1)
+}
+
+fn weight(is_named: Bool, amount: Int) -> Int {
+  if is_named { amount } else { 0 }
 }
 
 // A variant never loses to the style or variant that it's nested in.

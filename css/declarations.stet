@@ -1,5 +1,5 @@
 // The unit that gets a class and a rule.
-import ./conditions { Condition, Precedence, Screen, holds, precedence }
+import ./conditions { Condition, Screen, holds, precedence }
 import ./longhands { Longhand }
 
 // One declaration overrides another if they have the same slot.
@@ -10,7 +10,7 @@ pub data Declaration { slot: Slot, value: Text }
 
 // The sort key for a sheet's rules. Different declarations never tie, so the order in which they
 // were registered leaves no trace.
-pub fn sheet_order(declaration: Declaration) -> (Precedence, Int, Str) {
+pub fn sheet_order(declaration: Declaration) -> ((Int, Int, Int), Int, Str) {
   (precedence(declaration.slot.condition), Int(declaration.slot.longhand), declaration.value)
 }
 
