@@ -9,6 +9,10 @@ const base = Style.of([
   :padding(:px(8)),
   :border(:px(1), :solid, :current),
   :hover([:color(:hex(0))]),
+  :active([:opacity(0.8)]),
+  :disabled([:checked([:opacity(0.5)])]),
+  :focus_visible([:outline_style(:solid)]),
+  :dark([:reduced_motion([:raw(:transition_duration, "0s")])]),
 ])
 
 // Each element has three declarations of its own, and shares the rest.
@@ -28,8 +32,8 @@ fn main() {
   css = forward.css()
   if css != backward.css() { panic("the order of registration changed the sheet") }
 
-  shared_rules = 3 + 4 + 12  // The margins that are left, the paddings and the border
+  shared_rules = 3 + 4 + 12 + 4  // The margins that are left, paddings, border and variants
   rule_count = css.lines().count(line => line.trim().starts_with("."))
   if rule_count != 3 * element_count + shared_rules { panic("the sheet has {rule_count} rules") }
-  if css.count("@media") != breakpoint_count { panic("a breakpoint's rules are scattered") }
+  if css.count("@media (width") != breakpoint_count { panic("a breakpoint's rules are scattered") }
 }

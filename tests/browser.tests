@@ -163,25 +163,31 @@ pub fn shown(rules: [Rule], classes: Str, screen: Screen) -> Map<Text, Text> {
 
 // Random pages, made from few enough values that lines often collide
 
+const sample_variants: List<Variant> = [
+  :hover,
+  :focus,
+  :focus_visible,
+  :active,
+  :checked,
+  :disabled,
+  :dark,
+  :light,
+  :reduced_motion,
+  :from(0),
+  :from(90),
+  :from(600),
+  :below(600),
+  :below(900),
+  :below(1000),
+]
+
+fn random_variants(edit rng: random.Rng, most: Size) -> List<Variant> {
+  List.filled_by(rng.below(most + 1), _ => sample_variants[rng.below(sample_variants.size)])
+}
+
 fn random_line(edit rng: random.Rng) -> Line {
-  variants: List<Variant> = [
-    :hover,
-    :focus,
-    :focus_visible,
-    :active,
-    :checked,
-    :disabled,
-    :dark,
-    :light,
-    :reduced_motion,
-    :from(0),
-    :from(90),
-    :from(600),
-    :below(600),
-    :below(1000),
-  ]
   Line {
-    variants: List.filled_by(rng.below(4), _ => variants[rng.below(variants.size)]),
+    variants: random_variants(edit rng, 3),
     target: Target.all[rng.below(Target.all.size)],
     number: u8(rng.below(3)),
   }
@@ -269,4 +275,43 @@ test "a disabled element looks the same whether or not it's pointed at or presse
     expect shown(rules, classes, Screen { ..at_rest, hover, active })
       == shown(rules, classes, at_rest)
   }
+}
+
+// Every condition, in turn
+
+fn subsets(variants: [Variant]) -> List<List<Variant>> {
+  [first, ..] = variants else return [[]]
+  subsets(variants[1..]).flat_map(rest => [rest, rest + [first]])
+}
+
+// A browser puts all rules in one order, so it's enough to try each condition against the next.
+test "of all the conditions that hold at once, each beats those below it in the list" {
+  screen = Screen {
+    hover: true,
+    focus: true,
+    focus_visible: true,
+    active: true,
+    checked: true,
+    disabled: each(false, true),
+    dark: each(false, true),
+    reduced_motion: true,
+  }
+
+  lines = subsets(sample_variants.filter(variant => variant != :from(0) and holds(variant, screen)))
+    .map(variants => Line { variants, target: :margin_top, number: 0 })
+    .sorted_by(strength)
+  for at in 1..lines.size {
+    pair = [Line { ..lines[at], number: 1 }, lines[at - 1]]
+    var sheet = Sheet()
+    classes = sheet.register(Style.of(pair.map(to_property)))
+    expect shown(parse_sheet(sheet.css()), classes, screen) == intended(pair, screen)
+  }
+}
+
+test "reordering or repeating variants changes no style" (seed: u64) {
+  var rng = random.new(seed)
+  line = Line { ..random_line(edit rng), variants: random_variants(edit rng, 6) }
+  var variants = line.variants + line.variants.filter(_ => rng.below(2) == 0)
+  rng.shuffle(edit variants)
+  expect Style.of([to_property(Line { ..line, variants })]) == Style.of([to_property(line)])
 }
