@@ -85,11 +85,27 @@ fn rule_css(rule: Declaration) -> Text {
 fn media_query(condition: Condition) -> Text? {
   claim result?.bytes == spelled_query(condition)
 
+  var query = width_query(condition)
+  if condition.scheme is some(scheme) {
+    query = with_test(query, "(prefers-color-scheme: {scheme.name})")
+  }
+
+  if condition.reduced_motion { query = with_test(query, "(prefers-reduced-motion: reduce)") }
+  query
+}
+
+fn with_test(query: Text?, test: Str) -> Text {
+  claim result.bytes == spelled_and(query?.bytes, test.bytes)
+
+  if query is some(earlier) { "{earlier} and {test}" } else { test }
+}
+
+fn width_query(condition: Condition) -> Text? {
+  claim result?.bytes == spelled_range(condition)
+
   var tests = List<Text>()
   if condition.from_width > 0 { tests.push("(width >= {condition.from_width}px)") }
   if condition.below_width is some(width) { tests.push("(width < {width}px)") }
-  if condition.scheme is some(scheme) { tests.push("(prefers-color-scheme: {scheme.name})") }
-  if condition.reduced_motion { tests.push("(prefers-reduced-motion: reduce)") }
   if tests.is_empty() { none } else { tests.join(" and ") }
 }
 
