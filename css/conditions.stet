@@ -91,6 +91,62 @@ pub proof fn nesting_never_weakens(outer: Condition, inner: Condition) {
   }
 }
 
+// What can never apply is left out, and so gets no class.
+pub proof fn nested_conditions_can_hold(outer: Condition, inner: Condition) {
+  claim if both(outer, inner) is some(nested) {
+    holds(nested, least_screen(nested, nested.from_width, :light))
+  }
+}
+
+// However variants are nested or repeated, what applies at the same times is under one condition.
+pub proof fn one_condition_for_each_meaning(
+  a: Condition,
+  b: Condition,
+  c: Condition,
+  d: Condition,
+) {
+  require every screen: Screen {
+    (holds(a, screen) and holds(b, screen)) == (holds(c, screen) and holds(d, screen))
+  }
+
+  claim both(a, b) == both(c, d)
+
+  if both(a, b) is some(first) { holds_within(first, both(c, d)) }
+  if both(c, d) is some(second) { holds_within(second, both(a, b)) }
+}
+
+// A screen with no state or preference that the condition doesn't need, apart from a color scheme.
+spec fn least_screen(condition: Condition, width: Width, fallback: Scheme) -> Screen {
+  Screen {
+    width,
+    hover: condition.hover,
+    focus: condition.focus,
+    focus_visible: condition.focus_visible,
+    active: condition.active,
+    checked: condition.checked,
+    disabled: condition.disabled,
+    scheme: condition.scheme else fallback,
+    reduced_motion: condition.reduced_motion,
+  }
+}
+
+// If one condition holds wherever another does, nesting them adds nothing to the narrower one.
+proof fn holds_within(narrow: Condition, wide: Condition?) {
+  require narrow == normalized(narrow),
+    holds(narrow, least_screen(narrow, narrow.from_width, :light))
+  require every screen: Screen {
+    if holds(narrow, screen) { wide is some(other) and holds(other, screen) }
+  }
+
+  claim wide is some(other) and both(narrow, other) == narrow
+
+  if wide is some(other) {
+    prove holds(other, least_screen(narrow, narrow.from_width, :light))
+    prove holds(other, least_screen(narrow, narrow.from_width, :dark))
+    if other.below_width is some(end) { prove not holds(narrow, least_screen(narrow, end, :light)) }
+  }
+}
+
 // A screen, its reader's preferences, and the state of one element on it, as a browser reports it.
 pub spec data Screen {
   width: Width,
@@ -111,7 +167,11 @@ pub spec fn holds(condition: Condition, screen: Screen) -> Bool {
     and ((screen.active and not screen.disabled) or not condition.active)
     and (screen.checked or not condition.checked)
     and (screen.disabled or not condition.disabled)
-    and (condition.scheme is none or condition.scheme == screen.scheme)
+    and media_holds(condition, screen)
+}
+
+pub spec fn media_holds(condition: Condition, screen: Screen) -> Bool {
+  (condition.scheme is none or condition.scheme == screen.scheme)
     and (screen.reduced_motion or not condition.reduced_motion)
     and screen.width >= condition.from_width
     and not (condition.below_width is some(end) and screen.width >= end)

@@ -1,5 +1,5 @@
 // Writes the part of a rule's selector that tests the element's state.
-import ./conditions { Condition }
+import ./conditions { Condition, Screen, holds, media_holds }
 
 // The states go in `:where`, which adds nothing to a selector's specificity. Otherwise a browser
 // would prefer the rule that names more of them, wherever it is in the sheet.
@@ -19,7 +19,18 @@ pub fn states_css(condition: Condition) -> Text {
   if states.is_empty() { "" } else { ":where({states})" }
 }
 
-// These say what that text is.
+// A rule applies just when its query holds and the element matches its selector.
+pub proof fn selectors_match_their_condition(condition: Condition, screen: Screen) {
+  claim holds(condition, screen) == (media_holds(condition, screen) and selects(condition, screen))
+}
+
+pub proof fn disabled_elements_ignore_the_pointer(condition: Condition, screen: Screen) {
+  require screen.disabled
+  claim selects(condition, screen)
+    == selects(condition, Screen { ..screen, hover: false, active: false })
+}
+
+// These say what that text is, and what a browser makes of it.
 
 spec type PseudoClass = hover | focus | focus_visible | active | checked | disabled | not_disabled
 
@@ -51,5 +62,21 @@ spec fn spelled_pseudo_class(state: PseudoClass) -> [u8] {
     :checked => ":checked"
     :disabled => ":disabled"
     :not_disabled => ":not(:disabled)"
+  }
+}
+
+spec fn selects(condition: Condition, screen: Screen) -> Bool {
+  every state in pseudo_classes(condition) { matches(state, screen) }
+}
+
+spec fn matches(state: PseudoClass, screen: Screen) -> Bool {
+  match state {
+    :hover => screen.hover
+    :focus => screen.focus or screen.focus_visible
+    :focus_visible => screen.focus_visible
+    :active => screen.active
+    :checked => screen.checked
+    :disabled => screen.disabled
+    :not_disabled => not screen.disabled
   }
 }
