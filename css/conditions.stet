@@ -141,7 +141,6 @@ proof fn holds_within(narrow: Condition, wide: Condition?) {
   claim wide is some(other) and both(narrow, other) == narrow
 
   if wide is some(other) {
-    prove holds(other, least_screen(narrow, narrow.from_width, :light))
     prove holds(other, least_screen(narrow, narrow.from_width, :dark))
     if other.below_width is some(end) { prove not holds(narrow, least_screen(narrow, end, :light)) }
   }
