@@ -1,5 +1,8 @@
 # Notes
 
+## Open questions
+- **Must hover and focus keep their old weight against another sheet?** Every rule now has the specificity of one class, so that the list alone decides. A hover or focus rule used to beat a handwritten `a:hover` or `button:focus`, and now loses to it, as a plain rule always did. We take "looks as before" to be about this sheet alone. The alternative is to keep the old selectors' weight, and pad those of everything above them in the list.
+
 ## Rules that must always hold
 1. Under the same condition, however I nested it, the style that I combine last wins, even when a shorthand meets one of its parts.
 2. Combining takes away nothing but what was overridden.
@@ -15,9 +18,7 @@
 
 ## Other rules
 - Precedence is fixed, even where widths overlap. At 500px, `:from_width(400, [:display(:flex)])` beats a later `:below_width(600, [:display(none)])`.
-- Focus visible is the same condition with or without focus. A lookup takes either, and a listed declaration names both.
-- Nothing under hover or active applies to a disabled element. One that can't be disabled, such as a link, keeps those looks.
-- Exactly one of dark and light always holds. Dark nested with light sets nothing, and nor does disabled nested with hover or active.
+- A lookup of focus visible may name focus or not. A listed declaration names both.
 - Declarations are equal if their CSS is written alike. Numbers and colors have one spelling each, so `:hex(0xff0000)` and `:rgb(255, 0, 0)` share a class. `0px` and `0rem` don't, and a raw value is only trimmed.
 - A class name spells out its declaration, so it's the same in every sheet and run. It is never shortened or hashed, so a 200 KB data URL makes a name of about 480 KB. It has only lower-case letters, digits, `-` and `_`, and begins with `s`.
 - A variant that no screen fits, such as `:below_width(400, …)` inside `:from_width(600, …)`, sets nothing. `:from_width(0, …)` is the same as no variant.

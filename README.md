@@ -38,7 +38,7 @@ s-margin_top-0px s-margin_bottom-8px sw600-font_size-2rem sh-color-_231d4ed8
 |-|-|
 | `Style.of(properties)` | Makes a style. Where two properties overlap, the later one wins. |
 | `a.then(b)`, `Style.combine([a, b, c])` | Combines styles, so that the last one wins. |
-| `style.get(:margin_top)`, `style.declarations()` | Shows what's left after overrides. `get` takes a `Condition` too. |
+| `style.get(:margin_top)`, `style.declarations()` | Shows what's left after overrides. `get` takes a condition too, such as `Condition { hover: true, scheme: :dark }`. |
 | `sheet.register(style)` | Adds the style's rules, and returns the text for a `class` attribute. |
 | `sheet.merge(other)` | Adds the rules of a sheet that was filled separately. |
 | `sheet.css()`, `sheet.rules()` | Returns the sheet, as text or as declarations. |
@@ -47,7 +47,7 @@ Give each element one class list, and each page one sheet. If you join two lists
 
 Serve the sheet as UTF-8, in a file or in an HTML `<style>` element. Stet's `Html` only takes such an element through `markup.any_html`. Inside SVG or XHTML, escape it like any other text, since a raw value's `&quot;` would become a quote there.
 
-The sheet is standard CSS for current browsers, with no vendor prefixes. Some browsers may still want a prefix for `user-select`. Older ones ignore its queries, which are ranges such as `(width >= 600px)`.
+The sheet is standard CSS for current browsers, with no vendor prefixes. Some browsers may still want a prefix for `user-select`. Older ones ignore its rules for states, which use `:where`, and its ranges such as `(width >= 600px)`.
 
 ## Properties
 [css/properties.stet](css/properties.stet) lists them. They have CSS's names, with underscores.
@@ -57,26 +57,52 @@ The sheet is standard CSS for current browsers, with no vendor prefixes. Some br
 - **Other values** go in `:raw(:width, "calc(100% - 2rem)")`, which takes any longhand in [css/longhands.stet](css/longhands.stet). Its text can't leave its declaration or be `!important`, but you have to see that it suits the property. If it doesn't, a browser ignores it, and the value that it overrode doesn't come back. Text that could leave is a compile error or a panic, so pass outside text through `RawValue.of`, which returns none for it. A raw value can still name any URL.
 
 ## Variants
-`:hover`, `:focus`, `:from_width` and `:below_width` each hold a list of properties, and can be nested. `:from_width(600, …)` includes 600px, and `:below_width(600, …)` doesn't.
+Each variant holds a list of properties, which apply only under its condition.
 
-The order of combining only decides between declarations under the same condition, so a later plain color leaves an earlier hover color in place. When different conditions hold at once, the first of these that tells them apart decides:
+| Variant | When it applies |
+|-|-|
+| `:hover`, `:active` | The element is pointed at, or pressed, and isn't disabled. One that can't be disabled, such as a link, gets both. |
+| `:focus`, `:focus_visible`, `:checked`, `:disabled` | The element is in the CSS state of that name. |
+| `:dark`, `:light` | The reader prefers that color scheme. Exactly one of them always holds. |
+| `:reduced_motion` | The reader prefers less motion. |
+| `:from_width`, `:below_width` | The screen is at least that wide, or narrower. `:from_width(600, …)` includes 600px, and `:below_width(600, …)` doesn't. |
 
-1. Hover and focus together beat focus, which beats hover, which beats neither.
-2. The larger `from_width` wins.
-3. The smaller `below_width` wins, and any beats none.
+For dark native controls, give the page's root `:dark([:raw(:color_scheme, "dark")])`.
+
+Variants can be nested in any order, and repeating one changes nothing. Focus visible nested with focus is the same as focus visible alone. Variants that never hold together set nothing: dark with light, disabled with hover or active, and widths that no screen fits.
+
+The order of combining only decides between declarations under the same condition, so a later plain color leaves an earlier hover color in place. When different conditions hold at once, the first of these that tells them apart decides, and having it beats lacking it:
+
+1. Reduced motion
+2. Disabled
+3. Active
+4. Focus visible
+5. Focus
+6. Hover
+7. Checked
+8. Dark or light
+9. The larger `from_width`
+10. The smaller `below_width`, where any beats none
+
+So active alone beats hover and focus together. A hover color also beats a dark one, so nest `:hover` in `:dark` to give it a dark version.
+
+Every rule has the specificity of one class, whatever states it names. An element's inline style beats it, and so does a more specific selector in another sheet, such as `a:hover`.
 
 ## What's proved
 Combining:
 - `then` and `combine` give each longhand, under each condition, its value from the last style that sets it. Nothing else is added or lost. `Style.of` does the same with the declarations that its properties expand to. Which longhands and values those are is only tested.
-- Putting declarations under a condition keeps them, in order, on just the screens where that holds too, and never lowers their precedence below the outer condition's. That a variant does this to its whole list, in order and with the right condition, is only tested.
+- Putting declarations under a condition keeps them, in order, in just the cases where that holds too, and never lowers their precedence below the outer condition's. That a variant does this to its whole list, in order and with the right condition, is only tested.
+- Nesting two conditions gives none if they never hold together. Two nestings that hold in the same cases give the same condition.
+- `get` gives the same answer for focus visible with or without focus.
 
 Classes and the sheet:
 - Two declarations have the same class name exactly when their condition, longhand and value text are the same. A name needs no escaping, and has no capitals.
 - A class list has the classes of just its style's declarations, and doesn't depend on the sheet.
 - `rules` lists each declaration that was registered or merged, once, and no others.
-- The text from `css` is exactly those rules, in that order. Each has its class, states, longhand and unchanged value, under the query for its widths. That a browser reads this text as it's meant is only tested.
+- The text from `css` is exactly those rules, in that order. Each has its class, states, longhand and unchanged value, under the query for its widths, color scheme and motion. That a browser reads this text as it's meant is only tested.
 - That text doesn't depend on the order of registration, and an element's rules are in the same order whatever else is registered.
-- A browser that prefers the selector with more states, and then the later rule, decides between two conditions as the list above does.
+- A rule's selector tests just the states in its condition, and whether it matches a disabled element doesn't depend on pointing or pressing. The proof is about a model of the pseudo-classes in [css/selectors.stet](css/selectors.stet).
+- Of two rules whose conditions differ and both hold, the one that the list above picks comes later in the sheet. That a browser finds their selectors equally specific, and so takes the later, is only tested.
 
 Text from outside:
 - A raw value that's accepted can't end its declaration or rule, be `!important`, or leave a string, comment, URL or bracket open, and it has no `<`. The proof is about one value, as read by a model of CSS's syntax in [css/raw_values.stet](css/raw_values.stet). That good values are accepted is only tested.
@@ -85,7 +111,7 @@ Text from outside:
 ## What's only tested
 No real browser is used, and the tests' lists of CSS's names and grammar were written by hand.
 
-- A small model of a browser reads the text of the sheets for random pages, and has to show what their authors wrote. It also has to read back every declaration of a random style.
+- A small model of a browser reads the text of the sheets for random pages, and has to show what their authors wrote. It tries each combination of variants against the next in the list, and has to read back every declaration of a random style.
 - Each shorthand sets its parts, each variant keeps its properties in order, and no two longhands set the same thing. "The last style wins" rests on all three.
 - Every longhand and keyword is spelled as in CSS, and typed properties only write values that CSS accepts.
 - A caller can't put an unchecked value in a style or a sheet (test/misuse.sh).
