@@ -1,7 +1,7 @@
 # Notes
 
 ## Open questions
-- **Must hover and focus keep their old weight against another sheet?** Every rule now has the specificity of one class, so that the list alone decides. A hover or focus rule used to beat a handwritten `a:hover` or `button:focus`, and now loses to it, as a plain rule always did. We take "looks as before" to be about this sheet alone. The alternative is to keep the old selectors' weight, and pad those of everything above them in the list.
+- **May a raw `white_space` that can't be split stay whole?** `white-space` and `text-wrap` both set `text-wrap-mode`, so for rule 7 each is written as its longhands. But only a browser can split a value such as `var(--spacing)`. We write that as one `white-space` rule, as before, so the page keeps its look and rule 1 holds. It's the only shorthand that a sheet can have, and we take rule 7 to allow it. The stricter reading is to refuse such a value, which would break pages that use no text wrap.
 
 ## Rules that must always hold
 1. Under the same condition, however I nested it, the style that I combine last wins, even when a shorthand meets one of its parts.
@@ -15,9 +15,13 @@
 9. A disabled element looks the same whether or not I point at it or press it.
 10. When several conditions hold, the browser shows the one that the list in README.md picks, however many states each names and whatever else is registered.
 11. An element's inline style beats the sheet.
+12. A browser wraps my text as CSS says for the value that I chose.
 
 ## Other rules
 - Precedence is fixed, even where widths overlap. At 500px, `:from_width(400, [:display(:flex)])` beats a later `:below_width(600, [:display(none)])`.
+- Every rule has the weight of one class. The owner accepts that a more specific selector in another sheet beats it.
+- Text wrap is `wrap`, `nowrap`, `balance` or `pretty`, and each replaces all of an earlier one. As in CSS, the later of text wrap and `white_space` decides whether lines wrap. Text wrap leaves the handling of spaces alone, and `white_space` leaves the balancing alone.
+- A lookup of `white_space` gives the last value that was written for it, even if a later text wrap overrode half of it. A lookup of `text_wrap_mode` shows that half.
 - A lookup of focus visible may name focus or not. A listed declaration names both.
 - Declarations are equal if their CSS is written alike. Numbers and colors have one spelling each, so `:hex(0xff0000)` and `:rgb(255, 0, 0)` share a class. `0px` and `0rem` don't, and a raw value is only trimmed.
 - A class name spells out its declaration, so it's the same in every sheet and run. It is never shortened or hashed, so a 200 KB data URL makes a name of about 480 KB. It has only lower-case letters, digits, `-` and `_`, and begins with `s`.
