@@ -3,6 +3,7 @@ import ./conditions { Condition, normalized }
 import ./declarations { Declaration, Slot, is_in_sheet_order, sheet_order }
 import ./longhands { Longhand }
 import ./properties { Property, expand }
+import ./white_space { split_white_space, white_space_parts }
 
 // A style has one value at most for each longhand under each condition.
 pub type Style { values: Map<Slot, Text> }
@@ -66,14 +67,30 @@ pub fn Style.declarations(self) -> List<Declaration> {
   claim is_in_sheet_order(result)
 
   var declarations = @values.map((slot, value) => Declaration { slot, value })
+  declarations.retain(declaration => @has_rule(declaration.slot))
   declarations.sort_by(sheet_order)
   declarations
+}
+
+// white-space is written as its parts. If it can't be split, its own rule stands in for the parts
+// that still have their value from it.
+fn Style.has_rule(self, slot: Slot) -> Bool {
+  match slot.longhand {
+    :white_space => white_space_parts.any(part => @is_unsplit(Slot { ..slot, longhand: part }))
+    :white_space_collapse | :text_wrap_mode => not @is_unsplit(slot)
+    else => true
+  }
+}
+
+fn Style.is_unsplit(self, part: Slot) -> Bool {
+  whole = @values.get(Slot { ..part, longhand: :white_space }) else return false
+  @values.get(part) == whole and split_white_space(whole) is none
 }
 
 pub spec fn Style.value_of(self, slot: Slot) -> Text? { @values.get(slot) }
 
 pub spec fn Style.sets(self, declaration: Declaration) -> Bool {
-  @value_of(declaration.slot) == declaration.value
+  @value_of(declaration.slot) == declaration.value and @has_rule(declaration.slot)
 }
 
 // The value of the last declaration for a slot.

@@ -73,7 +73,11 @@ pub type Longhand =
   | text_align
   | text_decoration_line
   | text_transform
+  // This one is a shorthand for the next two. It's here for `:raw` and `get`, and only has a rule
+  // for a value that can't be split. It comes first, so that a part that overrides it wins.
   | white_space
+  | white_space_collapse
+  | text_wrap_mode
   | cursor
   // The rest have no typed property, and are set by `:raw`.
   | background_image

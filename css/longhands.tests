@@ -18,9 +18,9 @@ const css_names = """
   padding-left padding-right padding-top pointer-events position resize right row-gap stroke
   stroke-width table-layout text-align text-decoration-color text-decoration-line
   text-decoration-style text-decoration-thickness text-indent text-overflow text-shadow
-  text-transform text-underline-offset top transform transform-origin transition-delay
-  transition-duration transition-property transition-timing-function user-select vertical-align
-  visibility white-space width word-break z-index
+  text-transform text-underline-offset text-wrap-mode top transform transform-origin
+  transition-delay transition-duration transition-property transition-timing-function user-select
+  vertical-align visibility white-space white-space-collapse width word-break z-index
   """
 
 test "each longhand is spelled as CSS spells it" {
@@ -31,10 +31,15 @@ test "each longhand is spelled as CSS spells it" {
 }
 
 test "no two longhands set the same thing" {
+  var clashes = List<Text>()
   for at, first in Longhand.all {
-    clashes = Longhand.all[at + 1..].filter(second => overlap(first.css(), second.css()))
-    expect clashes.map(second => "{first.css()} and {second.css()}") == []
+    for second in Longhand.all[at + 1..] {
+      if overlap(first.css(), second.css()) { clashes.push("{first.css()} and {second.css()}") }
+    }
   }
+
+  // The one shorthand meets just its own parts, and comes before them. See tests/wrapping.tests.
+  expect clashes == ["white-space and white-space-collapse", "white-space and text-wrap-mode"]
 }
 
 // Says whether two of CSS's properties can set the same thing. It errs toward yes.

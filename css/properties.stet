@@ -12,6 +12,7 @@ import ./raw_values { RawValue }
 import ./typography {
   Cursor, FontStyle, FontWeight, Fonts, TextAlign, TextLine, TextTransform, WhiteSpace,
 }
+import ./white_space { is_keyword, split_white_space }
 
 pub type Property =
   // Variants, whose properties only apply under a condition. They can be nested.
@@ -167,9 +168,12 @@ const borders = [top_border, right_border, bottom_border, left_border]
 const outline = Line { width: :outline_width, style: :outline_style, color: :outline_color }
 
 pub fn expand(property: Property) -> List<Declaration> {
-  // The text that's written is the text that `raw_values_stay_inside` is about.
+  // The text that's written is the text that `raw_values_stay_inside` is about, or a keyword.
   claim if property is :raw(longhand, value) {
-    result.size == 1 and result[0].slot.longhand == longhand and result[0].value == value.trim()
+    result.size == (if longhand == :white_space { 3 } else { 1 })
+      and result[0].slot.longhand == longhand
+      and result[0].value == value.trim()
+      and every part in result { part.value == value.trim() or is_keyword(part.value.bytes) }
   }
 
   match property {
@@ -282,9 +286,10 @@ pub fn expand(property: Property) -> List<Declaration> {
     :text_align(align) => set([:text_align], keyword(align.name))
     :text_decoration_line(line) => set([:text_decoration_line], keyword(line?.name))
     :text_transform(transform) => set([:text_transform], keyword(transform?.name))
-    :white_space(spacing) => set([:white_space], keyword(spacing.name))
+    :white_space(spacing) => set_white_space(keyword(spacing.name))
     :cursor(cursor) => set([:cursor], keyword(cursor.name))
 
+    :raw(:white_space, value) => set_white_space(value.trim())
     :raw(longhand, value) => set([longhand], value.trim())
   }
 }
@@ -297,6 +302,12 @@ fn set_line(line: Line, width: Thickness, style: LineStyle?, color: Color) -> Li
   set([line.width], width.css())
     + set([line.style], keyword(style?.name))
     + set([line.color], color.css())
+}
+
+// A value that can't be split still overrides both parts. `Style.has_rule` picks what's written.
+fn set_white_space(value: Str) -> List<Declaration> {
+  (collapse, mode) = split_white_space(value) else (Text(value), Text(value))
+  set([:white_space], value) + set([:white_space_collapse], collapse) + set([:text_wrap_mode], mode)
 }
 
 // Turns the name of a case, such as space_between, into its CSS keyword.

@@ -154,11 +154,35 @@ pub fn shown(rules: [Rule], classes: Str, screen: Screen) -> Map<Text, Text> {
       .filter(rule => classes.words().has(rule.class))
       .sorted_by(rule => rule.states.sum(specificity)) {
     if media_holds(rule.media, screen) and rule.states.all(state => state_holds(state, screen)) {
-      look[rule.property] = rule.value
+      for (property, value) in longhands_of(rule.property, rule.value) { look[property] = value }
     }
   }
 
   look
+}
+
+// A browser ignores a white-space that it doesn't understand.
+pub fn longhands_of(property: Str, value: Str) -> List<(Text, Text)> {
+  if property != "white-space" { return [(property, value)] }
+  [collapse, mode] = white_space_means(value.lower_ascii()).words().list() else return []
+  [("white-space-collapse", collapse), ("text-wrap-mode", mode)]
+}
+
+// This follows CSS Text Level 4, on a page that has `--code: pre` and `--poem: pre-line`.
+table white_space_means(value: Str) -> Str {
+  "normal" or "collapse" or "wrap" => "collapse wrap"
+  "nowrap"                         => "collapse nowrap"
+  "pre" or "preserve nowrap" or "nowrap preserve" => "preserve nowrap"
+  "pre-wrap" or "preserve"         => "preserve wrap"
+  "pre-line" or "preserve-breaks"  => "preserve-breaks wrap"
+  "break-spaces"                   => "break-spaces wrap"
+  "break-spaces  nowrap"           => "break-spaces nowrap"
+  "preserve-spaces"                => "preserve-spaces wrap"
+  "inherit"                        => "inherit inherit"
+  "revert-layer"                   => "revert-layer revert-layer"
+  "var(--code)"                    => "preserve nowrap"
+  "var(--poem)"                    => "preserve-breaks wrap"
+  else                             => ""
 }
 
 // Random pages, made from few enough values that lines often collide

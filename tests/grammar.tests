@@ -41,7 +41,8 @@ table forms_of(property: Str) -> Str {
   "text-align"                             => "start end left right center justify"
   "text-decoration-line"                   => "none underline overline line-through"
   "text-transform"                         => "none capitalize uppercase lowercase"
-  "white-space"                            => "normal pre nowrap pre-wrap break-spaces pre-line"
+  "white-space-collapse"                   => "collapse preserve preserve-breaks break-spaces"
+  "text-wrap-mode"                         => "wrap nowrap"
   "cursor"                                 => "auto default none help pointer wait text move not-allowed grab grabbing"
   else                                     => ""
 }
