@@ -55,6 +55,7 @@ pub type FontStyle = typography.FontStyle
 pub type TextAlign = typography.TextAlign
 pub type TextLine = typography.TextLine
 pub type TextTransform = typography.TextTransform
+pub type TextWrap = typography.TextWrap
 pub type WhiteSpace = typography.WhiteSpace
 pub type Cursor = typography.Cursor
 

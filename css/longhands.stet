@@ -78,6 +78,7 @@ pub type Longhand =
   | white_space
   | white_space_collapse
   | text_wrap_mode
+  | text_wrap_style
   | cursor
   // The rest have no typed property, and are set by `:raw`.
   | background_image

@@ -10,7 +10,7 @@ import ./longhands { Longhand }
 import ./paint { Color, LineStyle, Shadow, shadows_css }
 import ./raw_values { RawValue }
 import ./typography {
-  Cursor, FontStyle, FontWeight, Fonts, TextAlign, TextLine, TextTransform, WhiteSpace,
+  Cursor, FontStyle, FontWeight, Fonts, TextAlign, TextLine, TextTransform, TextWrap, WhiteSpace,
 }
 import ./white_space { is_keyword, split_white_space }
 
@@ -122,6 +122,7 @@ pub type Property =
   | text_align(TextAlign)
   | text_decoration_line(TextLine?)
   | text_transform(TextTransform?)
+  | text_wrap(TextWrap)
   | white_space(WhiteSpace)
   | cursor(Cursor)
   // Any longhand, with a value that the types above can't express
@@ -286,6 +287,10 @@ pub fn expand(property: Property) -> List<Declaration> {
     :text_align(align) => set([:text_align], keyword(align.name))
     :text_decoration_line(line) => set([:text_decoration_line], keyword(line?.name))
     :text_transform(transform) => set([:text_transform], keyword(transform?.name))
+    :text_wrap(:wrap) => set_text_wrap("wrap", "auto")
+    :text_wrap(:nowrap) => set_text_wrap("nowrap", "auto")
+    :text_wrap(:balance) => set_text_wrap("wrap", "balance")
+    :text_wrap(:pretty) => set_text_wrap("wrap", "pretty")
     :white_space(spacing) => set_white_space(keyword(spacing.name))
     :cursor(cursor) => set([:cursor], keyword(cursor.name))
 
@@ -302,6 +307,10 @@ fn set_line(line: Line, width: Thickness, style: LineStyle?, color: Color) -> Li
   set([line.width], width.css())
     + set([line.style], keyword(style?.name))
     + set([line.color], color.css())
+}
+
+fn set_text_wrap(mode: Str, style: Str) -> List<Declaration> {
+  set([:text_wrap_mode], mode) + set([:text_wrap_style], style)
 }
 
 // A value that can't be split still overrides both parts. `Style.has_rule` picks what's written.

@@ -12,6 +12,7 @@ pub type FontStyle = normal | italic | oblique
 pub type TextAlign = start | end | left | right | center | justify
 pub type TextLine = underline | overline | line_through
 pub type TextTransform = uppercase | lowercase | capitalize
+pub type TextWrap = wrap | nowrap | balance | pretty
 pub type WhiteSpace = normal | nowrap | pre | pre_wrap | pre_line | break_spaces
 
 pub type Cursor =

@@ -34,6 +34,7 @@ refused() {
 run 'style = Style.of([:padding(:px(1))])' | grep -q 'padding-top: 1px'
 
 refused 'style = Style.of([:padding(:auto)])' 'error: unknown-member'
+refused 'style = Style.of([:text_wrap(:stable)])' 'error: unknown-member'
 refused 'style = Style.of([:padding(:px(-1))])' 'error: literal-range'
 refused 'style = Style.of([:raw(:top, "0 }")])' 'error: literal-range'
 refused 'style = Style.of([:raw(:top, "}".repeat(1 + Env.args().size))])' 'not a valid RawValue'

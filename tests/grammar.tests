@@ -43,6 +43,7 @@ table forms_of(property: Str) -> Str {
   "text-transform"                         => "none capitalize uppercase lowercase"
   "white-space-collapse"                   => "collapse preserve preserve-breaks break-spaces"
   "text-wrap-mode"                         => "wrap nowrap"
+  "text-wrap-style"                        => "auto balance stable pretty"
   "cursor"                                 => "auto default none help pointer wait text move not-allowed grab grabbing"
   else                                     => ""
 }
