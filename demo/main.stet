@@ -19,6 +19,9 @@ const page = Style.of([
   :line_height(1.5),
 ])
 
+const heading = Style.of([:text_wrap(:balance)])
+const price_text = Style.of([:text_wrap(:pretty)])
+
 const columns = Style.of([
   :display(:grid),
   :gap(:rem(1)),
@@ -74,6 +77,7 @@ fn plan(
   is_current: Bool = false,
 ) -> Html {
   card_classes = sheet.register(if is_featured { card.then(featured_card) } else { card })
+  price_classes = sheet.register(price_text)
   button_classes = sheet.register(if is_featured { button.then(featured_button) } else { button })
   choice: Html = if is_current {
     "<button class=\"{button_classes}\" disabled>Your plan</button>"
@@ -84,7 +88,7 @@ fn plan(
   """
     <section class="{card_classes}">
       <h2>{name}</h2>
-      <p>{price}</p>
+      <p class="{price_classes}">{price}</p>
       {choice}
     </section>
 
@@ -100,6 +104,7 @@ fn pricing_page(edit sheet: Sheet) -> Html {
 
   root_classes = sheet.register(root)
   page_classes = sheet.register(page)
+  heading_classes = sheet.register(heading)
   column_classes = sheet.register(columns)
   """
     <!doctype html>
@@ -109,7 +114,7 @@ fn pricing_page(edit sheet: Sheet) -> Html {
     <title>Plans</title>
     <link rel="stylesheet" href="styles.css">
     <main class="{page_classes}">
-    <h1>Plans</h1>
+    <h1 class="{heading_classes}">Plans</h1>
     <div class="{column_classes}">
     {plans}</div>
     </main>

@@ -1,5 +1,6 @@
 import /tests/browser { Screen, shown }
 import /tests/reader { parse_sheet }
+import /tests/wrapping { lines_in }
 
 test "the featured plan's overrides replace the declarations that they meet" {
   var sheet = Sheet()
@@ -49,6 +50,11 @@ test "a button moves when it's pressed, and has a ring only for the keyboard" {
 test "only a reader who prefers a dark page gets one" {
   expect look_of("<meta charset", Screen { dark: true })["color-scheme"] == "dark"
   expect look_of("<meta charset", Screen {}).is_empty()
+}
+
+test "the main heading has balanced lines, and the prices have pretty ones" {
+  expect lines_in(look_of("Plans</h1>", Screen {})) == "balanced"
+  expect lines_in(look_of(each("Free", "$12 a month", "$40 a month"), Screen {})) == "pretty"
 }
 
 fn colors_of(label: Str, screen: Screen) -> Text {
