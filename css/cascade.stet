@@ -93,6 +93,19 @@ pub spec fn Style.sets(self, declaration: Declaration) -> Bool {
   @value_of(declaration.slot) == declaration.value and @has_rule(declaration.slot)
 }
 
+// `sets` shares `has_rule` with the code, so this says without it that no value loses its rule.
+pub proof fn every_value_is_written(style: Style, slot: Slot, value: Text) {
+  require style.value_of(slot) == value
+
+  spec is_listed = style.declarations().has(Declaration { slot, value })
+  spec whole = Declaration { slot: Slot { ..slot, longhand: :white_space }, value }
+  claim match slot.longhand {
+    :white_space => not is_listed or split_white_space(value) is none
+    :white_space_collapse | :text_wrap_mode => is_listed or style.declarations().has(whole)
+    else => is_listed
+  }
+}
+
 // The value of the last declaration for a slot.
 spec fn last_value(declarations: [Declaration], slot: Slot) -> Text? {
   last = try declarations.last()
