@@ -47,12 +47,13 @@ Give each element one class list, and each page one sheet. If you join two lists
 
 Serve the sheet as UTF-8, in a file or in an HTML `<style>` element. Stet's `Html` only takes such an element through `markup.any_html`. Inside SVG or XHTML, escape it like any other text, since a raw value's `&quot;` would become a quote there.
 
-The sheet is standard CSS for current browsers, with no vendor prefixes. Some browsers may still want a prefix for `user-select`. Older ones ignore its rules for states, which use `:where`, and its ranges such as `(width >= 600px)`.
+The sheet is standard CSS for current browsers, with no vendor prefixes. Some browsers may still want a prefix for `user-select`. Older ones ignore its rules for states, which use `:where`, its ranges such as `(width >= 600px)`, and the longhands that `white_space` and `text_wrap` are written as.
 
 ## Properties
 [css/properties.stet](css/properties.stet) lists them. They have CSS's names, with underscores.
 
-- **Shorthands** are `margin` and `padding` (with `_x` and `_y`), `border` (whole, by side, or by width, style or color), `border_radius`, `outline`, `inset`, `overflow`, `flex` and `gap`.
+- **Shorthands** are `margin` and `padding` (with `_x` and `_y`), `border` (whole, by side, or by width, style or color), `border_radius`, `outline`, `inset`, `overflow`, `flex`, `gap`, `white_space` and `text_wrap`.
+- **Text wrap** is `:wrap`, `:nowrap`, `:balance` or `:pretty`, so `:text_wrap(:balance)` evens out a heading's lines. It sets `text_wrap_mode` and `text_wrap_style`, while `white_space` sets `white_space_collapse` and `text_wrap_mode`. So as in CSS, the later of the two decides whether lines wrap. A raw `white_space` is split too, unless only a browser can split it, as with `var(--spacing)`. Then it's written whole, and combines in the same way.
 - **Values** are typed, so `:padding(:auto)` and `:padding(:px(-1))` don't compile. Numbers are decimals with up to four places, and `Number(n)` makes one from an Int. CSS's `none` is `none`, as in `:display(none)`. `:hex` always takes six digits, so `:hex(0xfff)` is the blue `#000fff`, and not white.
 - **Other values** go in `:raw(:width, "calc(100% - 2rem)")`, which takes any longhand in [css/longhands.stet](css/longhands.stet). Its text can't leave its declaration or be `!important`, but you have to see that it suits the property. If it doesn't, a browser ignores it, and the value that it overrode doesn't come back. Text that could leave is a compile error or a panic, so pass outside text through `RawValue.of`, which returns none for it. A raw value can still name any URL.
 
@@ -93,6 +94,7 @@ Combining:
 - `then` and `combine` give each longhand, under each condition, its value from the last style that sets it. Nothing else is added or lost. `Style.of` does the same with the declarations that its properties expand to. Which longhands and values those are is only tested.
 - Putting declarations under a condition keeps them, in order, in just the cases where that holds too, and never lowers their precedence below the outer condition's. That a variant does this to its whole list, in order and with the right condition, is only tested.
 - Nesting two conditions gives none if they never hold together. Two nestings that hold in the same cases give the same condition.
+- Every value that's left in a style is among its declarations, apart from `white_space`, which is only there if it can't be split. Each of its two parts is there, or else that whole value is. That it's split as CSS says, and that a whole one gives way to a later part, are only tested.
 - `get` gives the same answer for focus visible with or without focus.
 
 Classes and the sheet:
@@ -112,7 +114,8 @@ Text from outside:
 No real browser is used, and the tests' lists of CSS's names and grammar were written by hand.
 
 - A small model of a browser reads the text of the sheets for random pages, and has to show what their authors wrote. It tries each combination of variants against the next in the list, and has to read back every declaration of a random style.
-- Each shorthand sets its parts, each variant keeps its properties in order, and no two longhands set the same thing. "The last style wins" rests on all three.
+- Each shorthand sets its parts, each variant keeps its properties in order, and no two longhands set the same thing, though a whole `white-space` meets its two parts. "The last style wins" rests on all three.
+- Random mixes of `text_wrap` and `white_space`, typed and raw, have to show what handwritten CSS would.
 - Every longhand and keyword is spelled as in CSS, and typed properties only write values that CSS accepts.
 - A caller can't put an unchecked value in a style or a sheet (test/misuse.sh).
 - Size: test/large_site.stet makes two sheets, each of 50,000 elements and 150,000 rules, in about a second.
