@@ -18,9 +18,9 @@ const css_names = """
   padding-left padding-right padding-top pointer-events position resize right row-gap stroke
   stroke-width table-layout text-align text-decoration-color text-decoration-line
   text-decoration-style text-decoration-thickness text-indent text-overflow text-shadow
-  text-transform text-underline-offset text-wrap-mode text-wrap-style top transform
-  transform-origin transition-delay transition-duration transition-property transition-timing-function
-  user-select vertical-align visibility white-space white-space-collapse width word-break z-index
+  text-transform text-underline-offset text-wrap-mode text-wrap-style top transform transform-origin
+  transition-delay transition-duration transition-property transition-timing-function user-select
+  vertical-align visibility white-space white-space-collapse width word-break z-index
   """
 
 test "each longhand is spelled as CSS spells it" {
