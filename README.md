@@ -90,25 +90,32 @@ So active alone beats hover and focus together. A hover color also beats a dark 
 Every rule has the specificity of one class, whatever states it names. An element's inline style beats it, and so does a more specific selector in another sheet, such as `a:hover`.
 
 ## What's proved
+The proofs are about the text that the package writes. That a browser reads it as it's meant is only tested, so where a rule below mentions a browser, it means a model of one.
+
 Combining:
-- `then` and `combine` give each longhand, under each condition, its value from the last style that sets it. Nothing else is added or lost. `Style.of` does the same with the declarations that its properties expand to. Which longhands and values those are is only tested.
-- Putting declarations under a condition keeps them, in order, in just the cases where that holds too, and never lowers their precedence below the outer condition's. That a variant does this to its whole list, in order and with the right condition, is only tested.
-- Nesting two conditions gives none if they never hold together. Two nestings that hold in the same cases give the same condition.
-- Every value that's left in a style is among its declarations, apart from `white_space`, which is only there if it can't be split. Each of its two parts is there, or else that whole value is. That it's split as CSS says, and that a whole one gives way to a later part, are only tested.
+- For each longhand under each condition, `then` and `combine` keep the value from the last style that sets it. Nothing else is added or lost. `Style.of` does the same for a list of properties. Which longhands and values a property stands for is only tested.
+- Every value that's left in a style gets a rule, apart from `white_space`, which is written as its parts. If it can't be split, one whole rule may stand in for them. That it's split as CSS says, and that a later part beats a whole rule, are only tested.
+
+Variants:
+- Nesting one condition in another gives a condition that holds just when both do, or none if they never hold together. The result never loses to the outer condition.
+- Two nestings that hold in the same cases give the same condition.
 - `get` gives the same answer for focus visible with or without focus.
 
+That each variant gives its properties the right nested condition, and keeps them in order, is only tested.
+
 Classes and the sheet:
-- Two declarations have the same class name exactly when their condition, longhand and value text are the same. A name needs no escaping, and has no capitals.
-- A class list has the classes of just its style's declarations, and doesn't depend on the sheet.
+- Two declarations share a class exactly when their condition, longhand and value text are the same. That equal numbers and colors have the same text is only tested.
+- A class name needs no escaping, and has no capitals.
+- A class list has just the classes of its style's declarations, whatever else is in the sheet.
 - `rules` lists each declaration that was registered or merged, once, and no others.
-- The text from `css` is exactly those rules, in that order. Each has its class, states, longhand and unchanged value, under the query for its widths, color scheme and motion. That a browser reads this text as it's meant is only tested.
-- That text doesn't depend on the order of registration, and an element's rules are in the same order whatever else is registered.
-- A rule's selector tests just the states in its condition, and whether it matches a disabled element doesn't depend on pointing or pressing. The proof is about a model of the pseudo-classes in [css/selectors.stet](css/selectors.stet).
-- Of two rules whose conditions differ and both hold, the one that the list above picks comes later in the sheet. That a browser finds their selectors equally specific, and so takes the later, is only tested.
+- `css` writes exactly those rules, in that order. Each has its own class, states, media query, longhand and value.
+- The order of registration doesn't change the sheet's text, and other styles don't change the order of an element's rules.
+- A browser matches a rule's selector in just the states that its condition asks for. Pointing at a disabled element, or pressing it, doesn't change which selectors match. The model is in [css/selectors.stet](css/selectors.stet).
+- When two different conditions hold, the rule that wins by the list under [Variants](#variants) comes later in the sheet. That the selectors are equally specific, so that the later rule does win, is only tested.
 
 Text from outside:
-- A raw value that's accepted can't end its declaration or rule, be `!important`, or leave a string, comment, URL or bracket open, and it has no `<`. The proof is about one value, as read by a model of CSS's syntax in [css/raw_values.stet](css/raw_values.stet). That good values are accepted is only tested.
-- A font's name is written as one string, with no `<`. That the string spells the name, and the list around it, are only tested.
+- A raw value that's accepted has no `<`. As a browser reads it, it can't end its declaration or rule, be `!important`, or leave a string, comment, URL or bracket open. The model, in [css/raw_values.stet](css/raw_values.stet), reads one value at a time. That good values are accepted is only tested.
+- A font's name can't end its quoted string, and is written with no `<`. That the string spells the name, and that a list of fonts is joined correctly, are only tested.
 
 ## What's only tested
 No real browser is used, and the tests' lists of CSS's names and grammar were written by hand.
