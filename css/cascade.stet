@@ -106,6 +106,19 @@ pub proof fn every_value_is_written(style: Style, slot: Slot, value: Text) {
   }
 }
 
+// Setting white space to what its lookup gives would leave both halves as they are, case aside.
+pub proof fn white_space_is_never_stale(style: Style, condition: Condition) {
+  claim if style.get(:white_space, condition) is some(whole) {
+    style.get(:white_space_collapse, condition) is some(collapse)
+      and style.get(:text_wrap_mode, condition) is some(mode)
+      and if split_white_space(whole) is some(halves) {
+        halves == (collapse.lower_ascii(), mode.lower_ascii())
+      } else {
+        collapse == whole and mode == whole
+      }
+  }
+}
+
 // The value of the last declaration for a slot.
 spec fn last_value(declarations: [Declaration], slot: Slot) -> Text? {
   last = try declarations.last()

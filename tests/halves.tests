@@ -1,5 +1,5 @@
 // What a style says of white-space and its two halves, white-space-collapse and text-wrap-mode.
-import atomcss { Condition, Property, RawValue, Style }
+import atomcss { Condition, Longhand, Property, RawValue, Style }
 
 // Makes a style in both ways, which have to agree.
 fn style_of(properties: [Property]) -> Style {
@@ -42,4 +42,120 @@ test "a lookup of white space only sees the halves under its own condition" {
   style = style_of([:white_space(:pre), :hover([:text_wrap(:balance)])])
   expect style.get(:white_space) == "pre"
   expect style.get(:white_space, Condition { hover: true }) is none
+}
+
+// Every short list of properties, against a model that follows CSS and README.md
+
+// A declaration in handwritten CSS.
+data Line { longhand: Longhand, value: Text }
+
+// A property, and the line that it leaves for each longhand that it sets.
+data Setting { property: Property, sets: List<(Longhand, Line)> }
+
+// Each white space that has a name, and its two halves.
+const named: List<(RawValue, RawValue, RawValue)> = [
+  ("normal", "collapse", "wrap"),
+  ("nowrap", "collapse", "nowrap"),
+  ("pre", "preserve", "nowrap"),
+  ("pre-wrap", "preserve", "wrap"),
+  ("pre-line", "preserve-breaks", "wrap"),
+  ("break-spaces", "break-spaces", "wrap"),
+  ("preserve-breaks nowrap", "preserve-breaks", "nowrap"),
+  ("break-spaces nowrap", "break-spaces", "nowrap"),
+  ("inherit", "inherit", "inherit"),
+  ("initial", "initial", "initial"),
+  ("unset", "unset", "unset"),
+  ("revert", "revert", "revert"),
+  ("revert-layer", "revert-layer", "revert-layer"),
+]
+
+fn own(longhand: Longhand, value: Str) -> (Longhand, Line) { (longhand, Line { longhand, value }) }
+
+fn split(take property: Property, collapsing: Str, wrapping: Str) -> Setting {
+  Setting {
+    property,
+    sets: [own(:white_space_collapse, collapsing), own(:text_wrap_mode, wrapping)],
+  }
+}
+
+fn unsplit(value: RawValue) -> Setting {
+  line = Line { longhand: :white_space, value }
+  Setting { property: whole(value), sets: [(:white_space_collapse, line), (:text_wrap_mode, line)] }
+}
+
+fn half(longhand: Longhand, value: RawValue) -> Setting {
+  Setting { property: :raw(longhand, value), sets: [own(longhand, value)] }
+}
+
+fn settings() -> List<Setting> {
+  named.map(((name, collapsing, wrapping)) => split(whole(name), collapsing, wrapping)) + [
+    split(:white_space(:nowrap), "collapse", "nowrap"),
+    split(whole("NOWRAP  preserve"), "preserve", "nowrap"),
+    unsplit("var(--w)"),
+    unsplit("preserve-spaces"),
+    Setting {
+      property: :text_wrap(:nowrap),
+      sets: [own(:text_wrap_mode, "nowrap"), own(:text_wrap_style, "auto")],
+    },
+    Setting {
+      property: :text_wrap(:balance),
+      sets: [own(:text_wrap_mode, "wrap"), own(:text_wrap_style, "balance")],
+    },
+    half(:white_space_collapse, "collapse"),
+    half(:white_space_collapse, "PRESERVE"),
+    half(:white_space_collapse, "inherit"),
+    half(:white_space_collapse, "nowrap"),
+    half(:white_space_collapse, "var(--x)"),
+    half(:text_wrap_mode, "Wrap"),
+    half(:text_wrap_mode, "INHERIT"),
+    half(:text_wrap_mode, "preserve"),
+    half(:text_wrap_mode, "var(--x)"),
+  ]
+}
+
+// A style, and the line that should be left for each longhand.
+data Mix { style: Style, left: Map<Longhand, Line> }
+
+fn mix(row: [Setting]) -> Mix {
+  var left = Map<Longhand, Line>()
+  for setting in row {
+    for (longhand, line) in setting.sets { left[longhand] = line }
+  }
+
+  Mix { style: style_of(row.map(setting => setting.property)), left }
+}
+
+// Two settings are enough to leave any pair of halves, and a third overrides those in every way.
+fn mixes() -> List<Mix> {
+  all = settings()
+  var found: List<Mix> = [mix([])]
+  for first in all {
+    found.push(mix([first]))
+    for second in all {
+      found.push(mix([first, second]))
+      for third in all { found.push(mix([first, second, third])) }
+    }
+  }
+
+  found
+}
+
+fn Mix.white_space(self) -> Text? {
+  first = try @left.get(:white_space_collapse)
+  second = try @left.get(:text_wrap_mode)
+  if first.longhand == :white_space or second.longhand == :white_space {
+    return if first == second { first.value } else { none }
+  }
+
+  halves = "{first.value}/{second.value}".lower_ascii()
+  Text((try named.first_where(row => "{row.1}/{row.2}" == halves)).0)
+}
+
+test "every lookup describes what's left, however it was set" {
+  for mixed in mixes() {
+    expect mixed.style.get(:white_space) == mixed.white_space()
+    for longhand in [Longhand.white_space_collapse, :text_wrap_mode, :text_wrap_style] {
+      expect mixed.style.get(longhand) == mixed.left.get(longhand)?.value
+    }
+  }
 }
