@@ -16,12 +16,14 @@
 10. When several conditions hold, the browser shows the one that the list in README.md picks, however many states each names and whatever else is registered.
 11. An element's inline style beats the sheet.
 12. A browser wraps my text as CSS says for the value that I chose.
+13. A lookup never gives me a value that was overridden.
 
 ## Other rules
 - Precedence is fixed, even where widths overlap. At 500px, `:from_width(400, [:display(:flex)])` beats a later `:below_width(600, [:display(none)])`.
 - Every rule has the weight of one class. The owner accepts that a more specific selector in another sheet beats it.
 - Text wrap is `wrap`, `nowrap`, `balance` or `pretty`, and each replaces all of an earlier one. As in CSS, the later of text wrap and `white_space` decides whether lines wrap. Text wrap leaves the handling of spaces alone, and `white_space` leaves the balancing alone.
-- A lookup of `white_space` gives the last value that was written for it, even if a later text wrap overrode half of it. A lookup of `text_wrap_mode` shows that half.
+- A lookup of `white_space` reads the halves' keywords in any case, and answers in lower case. So a raw `PRESERVE` and a raw `Nowrap` give `pre`.
+- While a whole `white_space` still sets a half, a lookup of that half gives the whole text, such as `var(--w)`.
 - A lookup of focus visible may name focus or not. A listed declaration names both.
 - Declarations are equal if their CSS is written alike. Numbers and colors have one spelling each, so `:hex(0xff0000)` and `:rgb(255, 0, 0)` share a class. `0px` and `0rem` don't, and a raw value is only trimmed.
 - A class name spells out its declaration, so it's the same in every sheet and run. It is never shortened or hashed, so a 200 KB data URL makes a name of about 480 KB. It has only lower-case letters, digits, `-` and `_`, and begins with `s`.

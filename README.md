@@ -54,6 +54,7 @@ The sheet is standard CSS for current browsers, with no vendor prefixes. Some br
 
 - **Shorthands** are `margin` and `padding` (with `_x` and `_y`), `border` (whole, by side, or by width, style or color), `border_radius`, `outline`, `inset`, `overflow`, `flex`, `gap`, `white_space` and `text_wrap`.
 - **Text wrap** is `:wrap`, `:nowrap`, `:balance` or `:pretty`, so `:text_wrap(:balance)` evens out a heading's lines. It sets `text_wrap_mode` and `text_wrap_style`, while `white_space` sets `white_space_collapse` and `text_wrap_mode`. So as in CSS, the later of the two decides whether lines wrap. A raw `white_space` is split too, unless only a browser can split it, as with `var(--spacing)`. Then it's written whole, and combines in the same way.
+- **Looking up `white_space`** describes its two *halves*, `white_space_collapse` and `text_wrap_mode`, as they're left under that exact condition, however they were set. So `:white_space(:nowrap)` and then `:text_wrap(:balance)` gives `normal`. The answer is one of the six typed keywords, `preserve-breaks nowrap`, `break-spaces nowrap`, or a CSS-wide keyword that both halves have, such as `inherit`. A whole value gives its own text until either half is overridden. Anything else gives none, as when a half isn't set.
 - **Values** are typed, so `:padding(:auto)` and `:padding(:px(-1))` don't compile. Numbers are decimals with up to four places, and `Number(n)` makes one from an Int. CSS's `none` is `none`, as in `:display(none)`. `:hex` always takes six digits, so `:hex(0xfff)` is the blue `#000fff`, and not white.
 - **Other values** go in `:raw(:width, "calc(100% - 2rem)")`, which takes any longhand in [css/longhands.stet](css/longhands.stet). Its text can't leave its declaration or be `!important`, but you have to see that it suits the property. If it doesn't, a browser ignores it, and the value that it overrode doesn't come back. Text that could leave is a compile error or a panic, so pass outside text through `RawValue.of`, which returns none for it. A raw value can still name any URL.
 

@@ -3,7 +3,7 @@ import ./conditions { Condition, normalized }
 import ./declarations { Declaration, Slot, is_in_sheet_order, sheet_order }
 import ./longhands { Longhand }
 import ./properties { Property, expand }
-import ./white_space { split_white_space, white_space_parts }
+import ./white_space { join_white_space, split_white_space, white_space_parts }
 
 // A style has one value at most for each longhand under each condition.
 pub type Style { values: Map<Slot, Text> }
@@ -48,7 +48,8 @@ pub fn Style.combine(styles: [Style]) -> Style {
 }
 
 // Returns the value that the style gives a longhand under exactly this condition, as CSS writes it.
-// Focus visible is the same condition with or without focus.
+// Focus visible is the same condition with or without focus. For white_space, that's the value that
+// its two halves add up to, if there is one.
 pub fn Style.get(self, longhand: Longhand, condition: Condition = Condition {}) -> Str? {
   spec stored = if condition.focus_visible {
     Condition { ..condition, focus: true }
@@ -56,9 +57,22 @@ pub fn Style.get(self, longhand: Longhand, condition: Condition = Condition {}) 
     condition
   }
 
-  claim result == @value_of(Slot { condition: stored, longhand })
+  claim result
+    == if longhand == :white_space {
+      @white_space(stored)
+    } else {
+      @value_of(Slot { condition: stored, longhand })
+    }
 
+  if longhand == :white_space { return @white_space(normalized(condition)) }
   try @values.get(Slot { condition: normalized(condition), longhand })
+}
+
+fn Style.white_space(self, condition: Condition) -> Str? {
+  collapse = Slot { condition, longhand: :white_space_collapse }
+  mode = Slot { condition, longhand: :text_wrap_mode }
+  if @is_unsplit(collapse) and @is_unsplit(mode) { return try @values.get(collapse) }
+  join_white_space(try @values.get(collapse), try @values.get(mode))
 }
 
 // Returns the style's declarations, in the order that their rules have in any sheet.

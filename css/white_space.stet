@@ -25,6 +25,30 @@ pub fn split_white_space(value: Str) -> (Text, Text)? {
   }
 }
 
+// Returns the value of white-space that stands for these parts, by its usual name if it has one.
+pub fn join_white_space(collapse: Str, mode: Str) -> Str? {
+  claim if result is some(whole) {
+    split_white_space(whole) == (collapse.lower_ascii(), mode.lower_ascii())
+  }
+
+  match (collapse.lower_ascii(), mode.lower_ascii()) {
+    ("collapse", "wrap") => "normal"
+    ("collapse", "nowrap") => "nowrap"
+    ("preserve", "wrap") => "pre-wrap"
+    ("preserve", "nowrap") => "pre"
+    ("preserve-breaks", "wrap") => "pre-line"
+    ("preserve-breaks", "nowrap") => "preserve-breaks nowrap"
+    ("break-spaces", "wrap") => "break-spaces"
+    ("break-spaces", "nowrap") => "break-spaces nowrap"
+    ("inherit", "inherit") => "inherit"
+    ("initial", "initial") => "initial"
+    ("unset", "unset") => "unset"
+    ("revert", "revert") => "revert"
+    ("revert-layer", "revert-layer") => "revert-layer"
+    else => none
+  }
+}
+
 fn is_css_wide(word: Str) -> Bool {
   word is "inherit" | "initial" | "unset" | "revert" | "revert-layer"
 }

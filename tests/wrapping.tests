@@ -55,7 +55,16 @@ test "a raw white_space looks as white-space does, and is only whole if it can't
   expect look_of(style) == Map.of_pairs(longhands_of("white-space", value))
   expect style.declarations().map(part => part.slot.longhand.css()).join(" ")
     == if whole_values.has(value) { "white-space" } else { "white-space-collapse text-wrap-mode" }
-  expect style.get(:white_space) == value
+  expect style.get(:white_space) == (usual_name(value) else value)
+}
+
+table usual_name(value: Str) -> Text? {
+  "collapse" or "wrap"                   => "normal"
+  "preserve nowrap" or "nowrap preserve" => "pre"
+  "PRE-Wrap" or "preserve"               => "pre-wrap"
+  "preserve-breaks"                      => "pre-line"
+  "break-spaces  nowrap"                 => "break-spaces nowrap"
+  else                                   => none
 }
 
 test "a later white_space leaves nothing of an earlier one" {
