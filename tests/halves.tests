@@ -1,5 +1,5 @@
 // What a style says of white-space and its two halves, white-space-collapse and text-wrap-mode.
-import atomcss { Condition, Longhand, Property, RawValue, Style }
+import atomcss { Condition, Longhand, Property, RawValue, Sheet, Style }
 
 // Makes a style in both ways, which have to agree.
 fn style_of(properties: [Property]) -> Style {
@@ -42,6 +42,33 @@ test "a lookup of white space only sees the halves under its own condition" {
   style = style_of([:white_space(:pre), :hover([:text_wrap(:balance)])])
   expect style.get(:white_space) == "pre"
   expect style.get(:white_space, Condition { hover: true }) is none
+}
+
+const variable = whole("var(--w)")
+
+test "a later half gets its rule, even with the text of a whole white space" {
+  style = style_of([variable, mode("var(--w)")])
+  var sheet = Sheet()
+  expect sheet.register(style) == "s-white_space-var_28--w_29 s-text_wrap_mode-var_28--w_29"
+  expect sheet.css() == """
+    .s-white_space-var_28--w_29 \{ white-space: var(--w) }
+    .s-text_wrap_mode-var_28--w_29 \{ text-wrap-mode: var(--w) }
+
+    """
+  expect style.get(:white_space) is none
+
+  reversed = style_of([mode("var(--w)"), variable])
+  expect sheet.register(reversed) == "s-white_space-var_28--w_29"
+  expect reversed != style
+}
+
+test "two later halves leave nothing of a whole white space, even with its text" {
+  style = style_of([variable, mode("var(--w)"), collapse("var(--w)")])
+  var sheet = Sheet()
+  expect sheet.register(style)
+    == "s-white_space_collapse-var_28--w_29 s-text_wrap_mode-var_28--w_29"
+  expect not sheet.css().contains("white-space:")
+  expect style == style_of([collapse("var(--w)"), mode("var(--w)")])
 }
 
 // Every short list of properties, against a model that follows CSS and README.md
