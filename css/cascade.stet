@@ -120,6 +120,12 @@ pub proof fn every_value_is_written(style: Style, slot: Slot, value: Text) {
   }
 }
 
+// Whatever came before it, the later style loses none of its rules.
+pub proof fn the_later_style_is_written(earlier: Style, later: Style, declaration: Declaration) {
+  require later.declarations().has(declaration)
+  claim earlier.then(later).declarations().has(declaration)
+}
+
 // Setting white space to what its lookup gives would leave both halves as they are, case aside.
 pub proof fn white_space_is_never_stale(style: Style, condition: Condition) {
   claim if style.get(:white_space, condition) is some(whole) {

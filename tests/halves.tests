@@ -133,10 +133,13 @@ fn settings() -> List<Setting> {
     half(:white_space_collapse, "inherit"),
     half(:white_space_collapse, "nowrap"),
     half(:white_space_collapse, "var(--x)"),
+    half(:white_space_collapse, "var(--w)"),
+    half(:white_space_collapse, "preserve-spaces"),
     half(:text_wrap_mode, "Wrap"),
     half(:text_wrap_mode, "INHERIT"),
     half(:text_wrap_mode, "preserve"),
     half(:text_wrap_mode, "var(--x)"),
+    half(:text_wrap_mode, "var(--w)"),
   ]
 }
 
@@ -184,5 +187,15 @@ test "every lookup describes what's left, however it was set" {
     for longhand in [Longhand.white_space_collapse, :text_wrap_mode, :text_wrap_style] {
       expect mixed.style.get(longhand) == mixed.left.get(longhand)?.value
     }
+  }
+}
+
+test "a style declares just the lines that still set something, with a whole one first" {
+  order: List<Longhand> = [:white_space, :white_space_collapse, :text_wrap_mode, :text_wrap_style]
+  for mixed in mixes() {
+    lines = mixed.left.values()
+    expect mixed.style.declarations()
+        .map(part => Line { longhand: part.slot.longhand, value: part.value })
+      == order.filter_map(longhand => copy lines.first_where(line => line.longhand == longhand))
   }
 }
