@@ -71,6 +71,19 @@ test "two later halves leave nothing of a whole white space, even with its text"
   expect style == style_of([collapse("var(--w)"), mode("var(--w)")])
 }
 
+test "styles with the same declarations are equal, whichever white space they began with" {
+  style = style_of(
+    each<List<Property>>(
+      [:white_space(:normal), :text_wrap(:nowrap)],
+      [:white_space(:nowrap), :text_wrap(:nowrap)],
+      [:text_wrap(:nowrap), :white_space(:nowrap)],
+    )
+  )
+  expect style == style_of([:white_space(:nowrap), :text_wrap(:nowrap)])
+  expect style.get(:white_space) == "nowrap"
+  expect style != style_of([:white_space(:nowrap)])
+}
+
 // Every short list of properties, against a model that follows CSS and README.md
 
 // A declaration in handwritten CSS.
