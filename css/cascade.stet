@@ -126,6 +126,20 @@ pub proof fn the_later_style_is_written(earlier: Style, later: Style, declaratio
   claim earlier.then(later).declarations().has(declaration)
 }
 
+pub proof fn equal_styles_declare_the_same(a: Style, b: Style) {
+  claim (a == b) == (a.declarations() == b.declarations())
+}
+
+pub proof fn equal_styles_answer_alike(
+  a: Style,
+  b: Style,
+  longhand: Longhand,
+  condition: Condition,
+) {
+  require a == b
+  claim a.get(longhand, condition) == b.get(longhand, condition)
+}
+
 // Setting white space to what its lookup gives would leave both halves as they are, case aside.
 pub proof fn white_space_is_never_stale(style: Style, condition: Condition) {
   claim if style.get(:white_space, condition) is some(whole) {

@@ -1,5 +1,5 @@
 // What a style says of white-space and its two halves, white-space-collapse and text-wrap-mode.
-import atomcss { Condition, Longhand, Property, RawValue, Sheet, Style }
+import atomcss { Condition, Declaration, Longhand, Property, RawValue, Sheet, Style }
 
 // Makes a style in both ways, which have to agree.
 fn style_of(properties: [Property]) -> Style {
@@ -211,4 +211,14 @@ test "a style declares just the lines that still set something, with a whole one
         .map(part => Line { longhand: part.slot.longhand, value: part.value })
       == order.filter_map(longhand => copy lines.first_where(line => line.longhand == longhand))
   }
+}
+
+test "two styles are equal just when they have the same declarations" {
+  var firsts = Map<List<Declaration>, Style>()
+  for mixed in mixes() {
+    expect firsts.get_or_insert(mixed.style.declarations(), mixed.style) == mixed.style
+  }
+
+  styles = firsts.values()
+  for at, style in styles { expect not styles[..at].has(style) }
 }
