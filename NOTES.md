@@ -4,7 +4,7 @@
 - **May a raw `white_space` that can't be split stay whole?** `white-space` and `text-wrap` both set `text-wrap-mode`, so for rule 7 each is written as its longhands. But only a browser can split a value such as `var(--spacing)`. We write that as one `white-space` rule, as before, so the page keeps its look and rule 1 holds. It's the only shorthand that a sheet can have, and we take rule 7 to allow it. The stricter reading is to refuse such a value, which would break pages that use no text wrap.
 
 ## Rules that must always hold
-1. Under the same condition, however I nested it, the style that I combine last wins, even when a shorthand meets one of its parts.
+1. Under the same condition, however I nested it, the style that I combine last wins, even when a shorthand meets one of its parts with the same text.
 2. Combining takes away nothing but what was overridden.
 3. Equal declarations share a class, and different ones never do.
 4. My element looks the same whatever else is registered, and in whatever order.
@@ -17,6 +17,7 @@
 11. An element's inline style beats the sheet.
 12. A browser wraps my text as CSS says for the value that I chose.
 13. A lookup never gives me a value that was overridden.
+14. Two styles are equal exactly when they have the same declarations, and equal styles give the same answer to every lookup.
 
 ## Other rules
 - Precedence is fixed, even where widths overlap. At 500px, `:from_width(400, [:display(:flex)])` beats a later `:below_width(600, [:display(none)])`.

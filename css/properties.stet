@@ -12,7 +12,6 @@ import ./raw_values { RawValue }
 import ./typography {
   Cursor, FontStyle, FontWeight, Fonts, TextAlign, TextLine, TextTransform, TextWrap, WhiteSpace,
 }
-import ./white_space { is_keyword, split_white_space }
 
 pub type Property =
   // Variants, whose properties only apply under a condition. They can be nested.
@@ -169,12 +168,9 @@ const borders = [top_border, right_border, bottom_border, left_border]
 const outline = Line { width: :outline_width, style: :outline_style, color: :outline_color }
 
 pub fn expand(property: Property) -> List<Declaration> {
-  // The text that's written is the text that `raw_values_stay_inside` is about, or a keyword.
+  // The text that's written is the text that `raw_values_stay_inside` is about.
   claim if property is :raw(longhand, value) {
-    result.size == (if longhand == :white_space { 3 } else { 1 })
-      and result[0].slot.longhand == longhand
-      and result[0].value == value.trim()
-      and every part in result { part.value == value.trim() or is_keyword(part.value.bytes) }
+    result.size == 1 and result[0].slot.longhand == longhand and result[0].value == value.trim()
   }
 
   match property {
@@ -291,10 +287,9 @@ pub fn expand(property: Property) -> List<Declaration> {
     :text_wrap(:nowrap) => set_text_wrap("nowrap", "auto")
     :text_wrap(:balance) => set_text_wrap("wrap", "balance")
     :text_wrap(:pretty) => set_text_wrap("wrap", "pretty")
-    :white_space(spacing) => set_white_space(keyword(spacing.name))
+    :white_space(spacing) => set([:white_space], keyword(spacing.name))
     :cursor(cursor) => set([:cursor], keyword(cursor.name))
 
-    :raw(:white_space, value) => set_white_space(value.trim())
     :raw(longhand, value) => set([longhand], value.trim())
   }
 }
@@ -311,12 +306,6 @@ fn set_line(line: Line, width: Thickness, style: LineStyle?, color: Color) -> Li
 
 fn set_text_wrap(mode: Str, style: Str) -> List<Declaration> {
   set([:text_wrap_mode], mode) + set([:text_wrap_style], style)
-}
-
-// A value that can't be split still overrides both parts. `Style.has_rule` picks what's written.
-fn set_white_space(value: Str) -> List<Declaration> {
-  (collapse, mode) = split_white_space(value) else (Text(value), Text(value))
-  set([:white_space], value) + set([:white_space_collapse], collapse) + set([:text_wrap_mode], mode)
 }
 
 // Turns the name of a case, such as space_between, into its CSS keyword.

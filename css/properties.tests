@@ -162,7 +162,7 @@ test written {
   :text_align(:center)                                      => "text-align: center"
   :text_decoration_line(:line_through)                      => "text-decoration-line: line-through"
   :text_transform(:uppercase)                               => "text-transform: uppercase"
-  :white_space(:pre_wrap)                                   => "white-space: pre-wrap; white-space-collapse: preserve; text-wrap-mode: wrap"
+  :white_space(:pre_wrap)                                   => "white-space: pre-wrap"
   :cursor(:not_allowed)                                     => "cursor: not-allowed"
   :font_family([:named("serif"), :system_ui])               => `font-family: "serif", system-ui`
 }
@@ -196,7 +196,7 @@ test "every keyword is spelled as CSS spells it" {
     == "underline overline line-through"
   expect values(TextTransform.all.map(transform => :text_transform(transform)))
     == "uppercase lowercase capitalize"
-  expect WhiteSpace.all.map(spacing => Text(expand(:white_space(spacing))[0].value)).join(" ")
+  expect values(WhiteSpace.all.map(spacing => :white_space(spacing)))
     == "normal nowrap pre pre-wrap pre-line break-spaces"
   expect values(Cursor.all.map(cursor => :cursor(cursor)))
     == "auto default pointer text move grab grabbing wait help not-allowed"

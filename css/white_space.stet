@@ -1,7 +1,4 @@
 // CSS's white-space is a shorthand, and it shares one of its longhands with text-wrap.
-import ./longhands { Longhand }
-
-pub const white_space_parts: List<Longhand> = [:white_space_collapse, :text_wrap_mode]
 
 // Returns what a value of white-space gives each of its parts. That's none if only a browser can
 // tell, as for `var(--spacing)` or a keyword that not all of them know.
