@@ -90,6 +90,48 @@ So active alone beats hover and focus together. A hover color also beats a dark 
 
 Every rule has the specificity of one class, whatever states it names. An element's inline style beats it, and so does a more specific selector in another sheet, such as `a:hover`.
 
+## In a web page's views
+The package has no support for the views of a Stet web page, and a view refuses a class list as its `class`. **Don't pass the whole list to `any_html_name`.** That compiles, but turns each space into `%20`, so the element silently loses every style. Convert each class separately, in your own program:
+
+```stet file=site/src/app.stet
+import local/atomcss { Sheet, Style }
+import ./styles
+
+fn class_of(style: Style) -> HtmlName {
+  var sheet = Sheet(), names: HtmlName = ""
+  for name in sheet.register(style).words() {
+    if not names.is_empty() { names.add(" ") }
+    names.add(any_html_name(name))
+  }
+
+  names
+}
+
+view Page() {
+  <h1 class={class_of(styles.heading)}>"Plans"</h1>
+}
+```
+
+A view can't draw a `<style>` element, so write the sheet before you build the page. A class has the same name in every sheet, so a separate command can do that. It has to register every style that a view uses, as it's finally combined.
+
+```stet file=site/src/styles.stet
+import local/atomcss { Style }
+
+pub const heading = Style.of([:margin_y(:px(1))])
+```
+```stet file=tools/sheet.stet
+import local/atomcss { Sheet }
+import /site/src/styles
+
+fn main() {
+  var sheet = Sheet()
+  _ = sheet.register(styles.heading)
+  Console.print(sheet.css())
+}
+```
+
+Run `stet run tools/sheet.stet > site/atoms.css` whenever a style changes, and begin site/style.css with `@import "./atoms.css";`.
+
 ## What's proved
 The proofs are about the text that the package writes. That a browser reads it as it's meant is only tested, so where a rule below mentions a browser, it means a model of one.
 
@@ -126,6 +168,7 @@ No real browser is used, and the tests' lists of CSS's names and grammar were wr
 - Random mixes of `text_wrap` and `white_space`, typed and raw, have to show what handwritten CSS would.
 - Every longhand and keyword is spelled as in CSS, and typed properties only write values that CSS accepts.
 - A caller can't put an unchecked value in a style or a sheet (test/misuse.sh).
+- The page under [In a web page's views](#in-a-web-pages-views) gives its heading both classes in a simulated tab, and is built with their rules (test/view.sh).
 - Size: test/large_site.stet makes two sheets, each of 50,000 elements and 150,000 rules, in about a second.
 
 A number's range and a raw value's text are checked at run time, unless the compiler can settle them. Nothing checks that a raw value suits its property.
