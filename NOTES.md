@@ -1,8 +1,5 @@
 # Notes
 
-## Open questions
-- **May a raw `white_space` that can't be split stay whole?** `white-space` and `text-wrap` both set `text-wrap-mode`, so for rule 7 each is written as its longhands. But only a browser can split a value such as `var(--spacing)`. We write that as one `white-space` rule, as before, so the page keeps its look and rule 1 holds. It's the only shorthand that a sheet can have, and we take rule 7 to allow it. The stricter reading is to refuse such a value, which would break pages that use no text wrap.
-
 ## Rules that must always hold
 1. Under the same condition, however I nested it, the style that I combine last wins, even when a shorthand meets one of its parts with the same text.
 2. Combining takes away nothing but what was overridden.
@@ -10,7 +7,7 @@
 4. My element looks the same whatever else is registered, and in whatever order.
 5. The sheet has one rule for each class that was handed out, and no others.
 6. No value can break out of its rule and change other elements.
-7. No two longhands set the same thing.
+7. No two longhands set the same thing. The one exception, which the owner allows, is a raw `white_space` that only a browser can split, such as `var(--spacing)`. It stays whole, as one `white-space` rule that comes before those of its halves.
 8. A browser that follows today's standard CSS never drops a rule for its longhand's name, or for a typed value.
 9. A disabled element looks the same whether or not I point at it or press it.
 10. When several conditions hold, the browser shows the one that the list in README.md picks, however many states each names and whatever else is registered.
@@ -32,3 +29,4 @@
 - A raw value can't be blank, or have a backslash, `<`, or a character below U+0020. Outside quotes, it can't have `;`, braces, `!`, a comment or an unmatched bracket. So a data URL has to be quoted, and `grid-template-areas` goes on one line.
 - There are no logical properties, such as `margin-inline-start`, because the side that they override depends on the page's direction.
 - Variants are expanded by recursion, with no limit on their depth. Nesting hundreds of thousands of them runs a native program out of stack, which panics. The owner accepts this, and the limits that README.md gives on short hex colors, unsuitable raw values and unescaped sheets in SVG or XHTML.
+- The owner also accepts that older browsers ignore white space's halves, that precedence is fixed, that a page has one sheet, that a raw value can name any URL, and that a data URL makes a long class name.

@@ -39,6 +39,7 @@ s-margin_top-0px s-margin_bottom-8px sw600-font_size-2rem sh-color-_231d4ed8
 | `Style.of(properties)` | Makes a style. Where two properties overlap, the later one wins. |
 | `a.then(b)`, `Style.combine([a, b, c])` | Combines styles, so that the last one wins. |
 | `style.get(:margin_top)`, `style.declarations()` | Shows what's left after overrides. `get` takes a condition too, such as `Condition { hover: true, scheme: :dark }`. |
+| `a == b` | Says whether two styles have the same declarations. |
 | `sheet.register(style)` | Adds the style's rules, and returns the text for a `class` attribute. |
 | `sheet.merge(other)` | Adds the rules of a sheet that was filled separately. |
 | `sheet.css()`, `sheet.rules()` | Returns the sheet, as text or as declarations. |
@@ -136,8 +137,13 @@ Run `stet run tools/sheet.stet > site/atoms.css` whenever a style changes, and b
 The proofs are about the text that the package writes. That a browser reads it as it's meant is only tested, so where a rule below mentions a browser, it means a model of one.
 
 Combining:
-- For each longhand under each condition, `then` and `combine` keep the value from the last style that sets it. Nothing else is added or lost. `Style.of` does the same for a list of properties. Which longhands and values a property stands for is only tested.
-- Every value that's left in a style gets a rule, apart from `white_space`, which is written as its parts. If it can't be split, one whole rule may stand in for them. That it's split as CSS says, and that a later part beats a whole rule, are only tested.
+- For each longhand under each condition, `then` and `combine` keep the value from the last style that sets it. Nothing else is added or lost. `Style.of` does the same for a list of properties. Which longhands and values a property stands for is only tested, and so is that `white_space` is split as CSS says.
+- Every value that's left in a style gets a rule, and nothing else does. A whole `white-space` rule is only written for a value that can't be split, while it still sets a half.
+- After `a.then(b)`, all of `b`'s declarations are there, even where `a` had the same text. That a later half beats a whole rule in a browser is only tested.
+- Two styles are equal exactly when they have the same declarations, and equal styles give the same answer to every lookup.
+
+Lookups:
+- `get` gives the value that's left for a longhand. Whatever it gives for `white_space` stands for the two halves that are left. Which name it gives them, and when it gives none, are only tested.
 
 Variants:
 - Nesting one condition in another gives a condition that holds just when both do, or none if they never hold together. The result never loses to the outer condition.
@@ -166,6 +172,7 @@ No real browser is used, and the tests' lists of CSS's names and grammar were wr
 - A small model of a browser reads the text of the sheets for random pages, and has to show what their authors wrote. It tries each combination of variants against the next in the list, and has to read back every declaration of a random style.
 - Each shorthand sets its parts, each variant keeps its properties in order, and no two longhands set the same thing, though a whole `white-space` meets its two parts. "The last style wins" rests on all three.
 - Random mixes of `text_wrap` and `white_space`, typed and raw, have to show what handwritten CSS would.
+- Every list of up to three from 31 settings of white space, its halves and text wrap has the declarations and lookups that a model gives it.
 - Every longhand and keyword is spelled as in CSS, and typed properties only write values that CSS accepts.
 - A caller can't put an unchecked value in a style or a sheet (test/misuse.sh).
 - The page under [In a web page's views](#in-a-web-pages-views) gives its heading both classes in a simulated tab, and is built with their rules (test/view.sh).
