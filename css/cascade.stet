@@ -219,15 +219,9 @@ proof fn declarations_fix_values(a: Style, b: Style, slot: Slot) {
   require a.is_valid(), b.is_valid(), a.declarations() == b.declarations()
   claim a.held(slot) is none or a.held(slot) == b.held(slot)
 
-  if a.held(slot) is some(value) {
-    every_value_is_written(a, slot)
-    nothing_else_is_written(b, declaration_of(slot, value))
-  }
+  if a.held(slot) is some(value) { nothing_else_is_written(b, declaration_of(slot, value)) }
 
-  if b.held(slot) is some(value) {
-    every_value_is_written(b, slot)
-    nothing_else_is_written(a, declaration_of(slot, value))
-  }
+  if b.held(slot) is some(value) { every_value_is_written(b, slot) }
 }
 
 pub proof fn equal_styles_answer_alike(
