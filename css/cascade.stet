@@ -237,15 +237,17 @@ pub proof fn equal_styles_answer_alike(
 // Setting white space to what its lookup gives would leave both halves as they are, case aside.
 pub proof fn white_space_is_never_stale(style: Style, condition: Condition) {
   require style.is_valid()
-  claim if style.get(:white_space, condition) is some(whole) {
-    style.get(:white_space_collapse, condition) is some(collapse)
-      and style.get(:text_wrap_mode, condition) is some(mode)
-      and if split_white_space(whole) is some(halves) {
-        halves == (collapse.lower_ascii(), mode.lower_ascii())
-      } else {
-        collapse == whole and mode == whole
-      }
+
+  spec stored = normalized(condition)
+  claim if style.get(:white_space, condition) is some(found) {
+    style.held(collapse_slot(stored)) is some(collapse)
+      and style.held(mode_slot(stored)) is some(mode)
+      and halves_of(found) == (ignoring_case(collapse), ignoring_case(mode))
   }
+}
+
+spec fn ignoring_case(half: Value) -> Value {
+  if half.is_whole { half } else { Value { ..half, text: half.text.lower_ascii() } }
 }
 
 // The value from the last declaration that sets a slot.
