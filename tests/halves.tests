@@ -44,6 +44,14 @@ test "a lookup of white space only sees the halves under its own condition" {
   expect style.get(:white_space, Condition { hover: true }) is none
 }
 
+test "a lookup of white space finds focus visible whether or not it names focus" {
+  style = style_of([:focus_visible([:white_space(:pre)])])
+  expect style.get(:white_space, Condition { focus_visible: true }) == "pre"
+  expect style.get(:white_space, Condition { focus: true, focus_visible: true }) == "pre"
+  expect style.get(:white_space, Condition { focus: true }) is none
+  expect style.get(:white_space) is none
+}
+
 const variable = whole("var(--w)")
 
 test "a later half gets its rule, even with the text of a whole white space" {
@@ -60,6 +68,23 @@ test "a later half gets its rule, even with the text of a whole white space" {
   reversed = style_of([mode("var(--w)"), variable])
   expect sheet.register(reversed) == "s-white_space-var_28--w_29"
   expect reversed != style
+}
+
+test "a whole white space and a later text wrap share their variant's block" {
+  style = style_of([:from_width(600, [variable]), :from_width(600, [:text_wrap(:balance)])])
+  var sheet = Sheet()
+  expect sheet.register(style)
+    == "sw600-white_space-var_28--w_29 sw600-text_wrap_mode-wrap sw600-text_wrap_style-balance"
+  expect sheet.css() == """
+    @media (width >= 600px) \{
+      .sw600-white_space-var_28--w_29 \{ white-space: var(--w) }
+      .sw600-text_wrap_mode-wrap \{ text-wrap-mode: wrap }
+      .sw600-text_wrap_style-balance \{ text-wrap-style: balance }
+    }
+
+    """
+  expect style.get(:white_space, Condition { from_width: 600 }) is none
+  expect style.get(:white_space_collapse, Condition { from_width: 600 }) == "var(--w)"
 }
 
 test "two later halves leave nothing of a whole white space, even with its text" {

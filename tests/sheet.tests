@@ -1,4 +1,4 @@
-import atomcss { Property, RawValue, Sheet, Style }
+import atomcss { Condition, Property, RawValue, Sheet, Slot, Style }
 import ./reader { parse_sheet }
 
 test "elements share classes, and what was overridden gets no rule" {
@@ -27,6 +27,29 @@ test "the first example in README.md keeps its class list" {
   var sheet = Sheet()
   expect sheet.register(button.then(Style.of([:margin_top(:px(0))])))
     == "s-margin_top-0px s-margin_bottom-8px sw600-font_size-2rem sh-color-_231d4ed8"
+}
+
+test "a color gets one class however it's given, but a raw one is only trimmed" {
+  reds: List<Property> = [
+    :color(:hex(0xff0000)),
+    :color(:rgb(255, 0, 0)),
+    :color(:rgba(255, 0, 0, 1)),
+    :raw(:color, " #ff0000 "),
+  ]
+
+  var sheet = Sheet()
+  for red in reds {
+    expect sheet.register(Style.of([red])) == "s-color-_23ff0000"
+  }
+
+  expect sheet.css() == ".s-color-_23ff0000 \{ color: #ff0000 }\n"
+
+  expect sheet.register(Style.of([:raw(:color, "#FF0000")])) == "s-color-_23_46_460000"
+  expect sheet.css() == """
+    .s-color-_23_46_460000 \{ color: #FF0000 }
+    .s-color-_23ff0000 \{ color: #ff0000 }
+
+    """
 }
 
 test "an empty style has no classes and no rules" {
@@ -92,6 +115,27 @@ test "merging sheets is the same as registering in one" (a: List<Property>, b: L
   expect second.register(Style.of(b)) == whole.register(Style.of(b))
   second.merge(first)
   expect second.css() == whole.css()
+}
+
+test "a copy of a sheet is separate until it's merged, and merging it again changes nothing" {
+  var first = Sheet()
+  _ = first.register(Style.of([:hover([:top(:auto)]), :left(:auto)]))
+  var second = copy first
+  _ = second.register(Style.of([:top(:auto)]))
+  expect first.rules().size == 2
+
+  first.merge(second)
+  expect first.rules().map(rule => rule.slot) == [
+    Slot { condition: Condition {}, longhand: :top },
+    Slot { condition: Condition {}, longhand: :left },
+    Slot { condition: Condition { hover: true }, longhand: :top },
+  ]
+
+  css = first.css()
+  first.merge(second)
+  expect first.css() == css
+  first.merge(Sheet())
+  expect first.css() == css
 }
 
 test "text from outside is tested before it becomes a value" {

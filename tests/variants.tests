@@ -136,6 +136,32 @@ test "three variants make one class and one rule, however they're nested" {
     """
 }
 
+test "a query tests the widths, then the scheme, and then motion" {
+  style = Style.of([
+    :reduced_motion([:below_width(900, [:hover([:light([:from_width(600, [:opacity(0.5)])])])])]),
+  ])
+
+  var sheet = Sheet()
+  expect sheet.register(style) == "shlrw600b900-opacity-0_2e5"
+  query = "(width >= 600px) and (width < 900px) and (prefers-color-scheme: light)"
+    + " and (prefers-reduced-motion: reduce)"
+  expect sheet.css() == """
+    @media {query} \{
+      .shlrw600b900-opacity-0_2e5:where(:hover:not(:disabled)) \{ opacity: 0.5 }
+    }
+
+    """
+}
+
+test "where widths overlap, from_width beats a later below_width" {
+  style = Style.of([:from_width(400, [:display(:flex)])])
+    .then(Style.of([:below_width(600, [:display(none)])]))
+  var sheet = Sheet()
+  expect sheet.register(style) == "sb600-display-none sw400-display-flex"
+  expect shows(style, "display", Screen { width: 399 }) == "none"
+  expect shows(style, "display", Screen { width: each(400, 599, 600) }) == "flex"
+}
+
 const panel = Style.of([
   :dark([background("black"), :raw(:color_scheme, "dark")]),
   background("white"),
