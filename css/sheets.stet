@@ -1,8 +1,8 @@
 // Collects the declarations that elements use, and writes their rules.
 import ./cascade { Style }
 import ./class_names { class_name, spelled_name }
-import ./conditions { Condition }
 import ./declarations { Declaration, is_in_sheet_order, sheet_order }
+import ./media_queries { media_query, spelled_query }
 import ./selectors { spelled_states, states_css }
 
 pub type Sheet { declarations: Set<Declaration> }
@@ -82,33 +82,6 @@ fn rule_css(rule: Declaration) -> Text {
   ".{class_name(rule)}{states} \{ {rule.slot.longhand.css()}: {rule.value} }"
 }
 
-fn media_query(condition: Condition) -> Text? {
-  claim result?.bytes == spelled_query(condition)
-
-  var query = width_query(condition)
-  if condition.scheme is some(scheme) {
-    query = with_test(query, "(prefers-color-scheme: {scheme.name})")
-  }
-
-  if condition.reduced_motion { query = with_test(query, "(prefers-reduced-motion: reduce)") }
-  query
-}
-
-fn with_test(query: Text?, test: Str) -> Text {
-  claim result.bytes == spelled_and(query?.bytes, test.bytes)
-
-  if query is some(earlier) { "{earlier} and {test}" } else { test }
-}
-
-fn width_query(condition: Condition) -> Text? {
-  claim result?.bytes == spelled_range(condition)
-
-  var tests = List<Text>()
-  if condition.from_width > 0 { tests.push("(width >= {condition.from_width}px)") }
-  if condition.below_width is some(width) { tests.push("(width < {width}px)") }
-  if tests.is_empty() { none } else { tests.join(" and ") }
-}
-
 pub spec fn Sheet.has(self, rule: Declaration) -> Bool { @declarations.has(rule) }
 
 // For the claim that an element's classes depend on its style alone, and not on the sheet.
@@ -154,31 +127,6 @@ spec fn spelled_group(group: [Declaration]) -> [u8] {
 
 spec fn spelled_lines(rules: [Declaration], indent: [u8]) -> [u8] {
   rules.flat_map(rule => indent + spelled_rule(rule) + "\n")
-}
-
-spec fn spelled_query(condition: Condition) -> [u8]? {
-  scheme: [u8]? = match condition.scheme {
-    none => none
-    some(:dark) => "(prefers-color-scheme: dark)"
-    some(:light) => "(prefers-color-scheme: light)"
-  }
-
-  motion: [u8]? = if condition.reduced_motion { "(prefers-reduced-motion: reduce)" } else { none }
-  spelled_and(spelled_and(spelled_range(condition), scheme), motion)
-}
-
-spec fn spelled_and(a: [u8]?, b: [u8]?) -> [u8]? {
-  if a is some(first) and b is some(second) { first + " and " + second } else { a else b }
-}
-
-spec fn spelled_range(condition: Condition) -> [u8]? {
-  from = "(width >= " + decimal(condition.from_width) + "px)"
-  match (condition.from_width, condition.below_width) {
-    (0, none) => none
-    (_, none) => from
-    (0, some(end)) => "(width < " + decimal(end) + "px)"
-    (_, some(end)) => from + " and (width < " + decimal(end) + "px)"
-  }
 }
 
 spec fn spelled_rule(rule: Declaration) -> [u8] {
