@@ -36,8 +36,8 @@ fn condition_code(condition: Condition) -> Text {
   code
 }
 
-// Writes other bytes as an underscore and two hex digits. That includes capitals, since a page in
-// quirks mode ignores the case of a class.
+// Keeps small letters, digits and hyphens, and writes any other byte as an underscore and two hex
+// digits. That includes capitals, since a page in quirks mode ignores the case of a class.
 fn escape(value: Str) -> Text {
   claim result.bytes == spelled_value(value.bytes)
 

@@ -1,4 +1,4 @@
-// When a declaration applies.
+// When a declaration applies, how conditions nest, and which one wins where several hold.
 
 // A screen's width in CSS pixels.
 pub type Width = Int where it >= 0

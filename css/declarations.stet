@@ -2,7 +2,8 @@
 import ./conditions { Condition, Screen, holds, precedence }
 import ./longhands { Longhand }
 
-// One declaration overrides another if they have the same slot.
+// A longhand under a condition. A declaration overrides an earlier one with the same slot, and one
+// of white_space also overrides both of its halves. A later half overrides just that half of it.
 pub data Slot { condition: Condition, longhand: Longhand }
 
 // The value is as CSS writes it, so two declarations are equal if their CSS is.

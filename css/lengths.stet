@@ -19,7 +19,7 @@ pub type Offset =
   | vh(Number)
   | auto
 
-// A width or a height.
+// A width, a height or a flex basis.
 pub type Extent =
   | px(Amount)
   | rem(Amount)

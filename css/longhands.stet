@@ -2,7 +2,11 @@
 
 // No two of these may set the same thing, or the order of their rules would decide between them.
 // So there are no logical properties such as margin-inline-start, and no shorthand beside its part.
-// longhands.tests checks that, and each name's spelling.
+//
+// The one exception is white_space, a shorthand for its two halves, white_space_collapse and
+// text_wrap_mode. A raw value such as `var(--spacing)` can't be split, and so needs a whole rule.
+//
+// longhands.tests checks all of that, and each name's spelling.
 pub type Longhand =
   | margin_top
   | margin_right
@@ -73,14 +77,14 @@ pub type Longhand =
   | text_align
   | text_decoration_line
   | text_transform
-  // This one is a shorthand for the next two. It's here for `:raw` and `get`, and only has a rule
-  // for a value that can't be split. It comes first, so that a part that overrides it wins.
+  // A condition's rules are written in the order of these cases. So this has to come before its
+  // halves, for a half that overrides it to win.
   | white_space
   | white_space_collapse
   | text_wrap_mode
   | text_wrap_style
   | cursor
-  // The rest have no typed property, and are set by `:raw`.
+  // No typed property sets the rest, so they're only for `:raw`.
   | background_image
   | background_position
   | background_size

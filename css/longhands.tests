@@ -38,7 +38,7 @@ test "no two longhands set the same thing" {
     }
   }
 
-  // The one shorthand meets just its own parts, and comes before them. See tests/wrapping.tests.
+  // The one shorthand meets just its two halves, and comes before them.
   expect clashes == ["white-space and white-space-collapse", "white-space and text-wrap-mode"]
 }
 

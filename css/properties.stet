@@ -1,4 +1,4 @@
-// What an author writes, and the longhands that it stands for.
+// What an author writes, and the declarations that it stands for.
 import ./conditions { Condition, Screen, Width, both, holds }
 import ./declarations { Declaration, Slot }
 import ./layout {
@@ -167,8 +167,11 @@ const left_border = Line {
 const borders = [top_border, right_border, bottom_border, left_border]
 const outline = Line { width: :outline_width, style: :outline_style, color: :outline_color }
 
+// Splits every shorthand into its longhands, apart from white_space. That one can also be raw, and
+// then may not be possible to split, so slot_values.stet splits typed and raw ones in one place.
+// text_wrap is always typed, so it's split here like the rest.
 pub fn expand(property: Property) -> List<Declaration> {
-  // The text that's written is the text that `raw_values_stay_inside` is about.
+  // The text that's passed on is the text that `raw_values_stay_inside` is about.
   claim if property is :raw(longhand, value) {
     result.size == 1 and result[0].slot.longhand == longhand and result[0].value == value.trim()
   }
@@ -311,8 +314,8 @@ fn set_text_wrap(mode: Str, style: Str) -> List<Declaration> {
 // Turns the name of a case, such as space_between, into its CSS keyword.
 fn keyword(name: Str?) -> Text { (name else "none").replace("_", "-") }
 
-// Leaves out what can never apply. That's not a mistake, since a list with variants of its own can
-// be reused inside another.
+// Nests declarations in a condition, and leaves out those that can then never apply. They aren't a
+// mistake, since a list with variants of its own can be reused inside another.
 fn only_when(outer: Condition, declarations: [Declaration]) -> List<Declaration> {
   claim every screen: Screen {
     applied(result, screen) == if holds(outer, screen) { applied(declarations, screen) } else { [] }

@@ -1,7 +1,8 @@
-// CSS's white-space is a shorthand, and it shares one of its longhands with text-wrap.
+// CSS's white-space is a shorthand for two halves, white-space-collapse and text-wrap-mode. The
+// shorthand text-wrap sets the second one too.
 
-// Returns what a value of white-space gives each of its parts. That's none if only a browser can
-// tell, as for `var(--spacing)` or a keyword that not all of them know.
+// Returns what a value of white-space gives each half. That's none if only a browser can tell, as
+// for `var(--spacing)`, a keyword that not all browsers know, or a mistake.
 pub fn split_white_space(value: Str) -> (Text, Text)? {
   claim if result is some((collapse, mode)) {
     is_keyword(collapse.bytes) and is_keyword(mode.bytes)
@@ -22,7 +23,7 @@ pub fn split_white_space(value: Str) -> (Text, Text)? {
   }
 }
 
-// Returns the value of white-space that stands for these parts, by its usual name if it has one.
+// Returns the white-space that splits into these halves, by its usual name, or none if none does.
 pub fn join_white_space(collapse: Str, mode: Str) -> Str? {
   claim if result is some(whole) {
     split_white_space(whole) == (collapse.lower_ascii(), mode.lower_ascii())

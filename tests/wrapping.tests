@@ -39,7 +39,7 @@ const whole_values: List<RawValue> = [
   "var(--code)", "var(--poem)", "preserve-spaces", "pre nowrap", "wrap nowrap", "balance",
 ]
 
-test "a typed white_space is written as its parts, and looks as white-space does" {
+test "a typed white_space is written as its halves, and looks as white-space does" {
   spacing = each(WhiteSpace.all)
   keyword = spacing.name.replace("_", "-")
   style = Style.of([:white_space(spacing)])
@@ -89,7 +89,8 @@ test rules_of {
 
 // Text wrap
 
-// Both parts are inherited, so a style has to set both, or the parent's would show through.
+// Both of its longhands are inherited, so a style has to set both, or the parent's would show
+// through.
 pub fn lines_in(look: Map<Text, Text>) -> Str {
   match (look.get("text-wrap-mode"), look.get("text-wrap-style")) {
     (some("nowrap"), some(_)) => "unbroken"
