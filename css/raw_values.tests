@@ -1,4 +1,4 @@
-import /tests/reader { parse_sheet }
+import /tests/helpers/reader { parse_sheet }
 
 test is_self_contained {
   "inherit"                           => true

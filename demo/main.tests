@@ -1,6 +1,6 @@
-import /tests/browser { Screen, shown }
-import /tests/reader { parse_sheet }
-import /tests/wrapping { lines_in }
+import /tests/helpers/browser { Screen, shown }
+import /tests/helpers/looks { lines_in }
+import /tests/helpers/reader { parse_sheet }
 
 test "the featured plan's overrides replace the declarations that they meet" {
   var sheet = Sheet()

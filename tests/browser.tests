@@ -1,22 +1,9 @@
-// Checks what a visitor would see. A small browser reads only the sheet's text and an element's
-// class list, and a model reads only what the author wrote. Neither calls the package.
+// Checks that the small browser shows what a model says that the author meant.
 import atomcss { Offset, Property, RawValue, Shadow, Sheet, Style }
 import random
-import ./reader { Rule, parse_sheet, pseudo_class_parts }
-
-// A disabled control can still be hovered and active.
-pub data Screen {
-  width: Int = 800,
-  hover: Bool = false,
-  focus: Bool = false,
-  focus_visible: Bool = false,  // A browser only reports this along with focus.
-  active: Bool = false,
-  checked: Bool = false,
-  disabled: Bool = false,
-  dark: Bool = false,
-  reduced_motion: Bool = false,
-  is_control: Bool = true,  // A link isn't one, so it's neither enabled nor disabled.
-}
+import ./helpers/browser { Screen, shown }
+import ./helpers/looks { look_of }
+import ./helpers/reader { Rule, parse_sheet }
 
 // What the author wrote
 
@@ -102,87 +89,6 @@ fn intended(lines: [Line], screen: Screen) -> Map<Text, Text> {
   }
 
   look
-}
-
-// What a browser shows
-
-fn media_holds(media: Str, screen: Screen) -> Bool {
-  media == "" or media.split_text(" and ").all(feature => feature_holds(feature, screen))
-}
-
-fn feature_holds(feature: Str, screen: Screen) -> Bool {
-  match feature.words().list() {
-    ["(prefers-color-scheme:", "dark)"] => screen.dark
-    ["(prefers-color-scheme:", "light)"] => not screen.dark
-    ["(prefers-reduced-motion:", "reduce)"] => screen.reduced_motion
-    ["(width", ">=", length] => screen.width >= pixels_in(length)
-    ["(width", "<", length] => screen.width < pixels_in(length)
-    else => panic("not a query: {feature}")
-  }
-}
-
-fn pixels_in(length: Str) -> Int {
-  length.trim_suffix("px)").to_int() else panic("not a width: {length}")
-}
-
-fn state_holds(state: Str, screen: Screen) -> Bool {
-  (name, inner) = pseudo_class_parts(state)
-  match name {
-    "hover" => screen.hover
-    "focus" => screen.focus
-    "focus-visible" => screen.focus_visible
-    "active" => screen.active
-    "checked" => screen.checked
-    "disabled" => screen.disabled
-    "enabled" => screen.is_control and not screen.disabled
-    "not" => not inner.all(part => state_holds(part, screen))
-    "where" => inner.all(part => state_holds(part, screen))
-    else => panic("not a pseudo-class: {state}")
-  }
-}
-
-// What a pseudo-class adds to a selector's specificity.
-fn specificity(state: Str) -> Int {
-  (name, inner) = pseudo_class_parts(state)
-  if name == "where" { 0 } else if inner.is_empty() { 1 } else { inner.sum(specificity) }
-}
-
-// A more specific selector wins, and then a later rule.
-pub fn shown(rules: [Rule], classes: Str, screen: Screen) -> Map<Text, Text> {
-  var look = Map<Text, Text>()
-  for rule in rules
-      .filter(rule => classes.words().has(rule.class))
-      .sorted_by(rule => rule.states.sum(specificity)) {
-    if media_holds(rule.media, screen) and rule.states.all(state => state_holds(state, screen)) {
-      for (property, value) in longhands_of(rule.property, rule.value) { look[property] = value }
-    }
-  }
-
-  look
-}
-
-// A browser ignores a white-space that it doesn't understand.
-pub fn longhands_of(property: Str, value: Str) -> List<(Text, Text)> {
-  if property != "white-space" { return [(property, value)] }
-  [collapse, mode] = white_space_means(value.lower_ascii()).words().list() else return []
-  [("white-space-collapse", collapse), ("text-wrap-mode", mode)]
-}
-
-// This follows CSS Text Level 4, on a page that has `--code: pre` and `--poem: pre-line`.
-table white_space_means(value: Str) -> Str {
-  "normal" or "collapse" or "wrap" => "collapse wrap"
-  "nowrap"                         => "collapse nowrap"
-  "pre" or "preserve nowrap" or "nowrap preserve" => "preserve nowrap"
-  "pre-wrap" or "preserve"         => "preserve wrap"
-  "pre-line" or "preserve-breaks"  => "preserve-breaks wrap"
-  "break-spaces"                   => "break-spaces wrap"
-  "break-spaces  nowrap"           => "break-spaces nowrap"
-  "preserve-spaces"                => "preserve-spaces wrap"
-  "inherit"                        => "inherit inherit"
-  "revert-layer"                   => "revert-layer revert-layer"
-  "var(--code)"                    => "preserve nowrap"
-  "var(--poem)"                    => "preserve-breaks wrap"
-  else                             => ""
 }
 
 // Random pages, made from few enough values that lines often collide
@@ -290,14 +196,12 @@ test "every element looks as its author meant, on every screen" (seed: u64) {
 }
 
 test "a disabled element looks the same whether or not it's pointed at or pressed" (seed: u64) {
-  var rng = random.new(seed), sheet = Sheet()
-  classes = sheet.register(Style.of(List.filled_by(30, _ => to_property(random_line(edit rng)))))
-  rules = parse_sheet(sheet.css())
+  var rng = random.new(seed)
+  style = Style.of(List.filled_by(30, _ => to_property(random_line(edit rng))))
   focus = rng.below(2) == 0
   at_rest = Screen { ..random_screen(edit rng, focus), disabled: true, hover: false, active: false }
   for (hover, active) in [(true, false), (false, true), (true, true)] {
-    expect shown(rules, classes, Screen { ..at_rest, hover, active })
-      == shown(rules, classes, at_rest)
+    expect look_of(style, Screen { ..at_rest, hover, active }) == look_of(style, at_rest)
   }
 }
 
@@ -326,9 +230,7 @@ test "of all the conditions that hold at once, each beats those below it in the 
     .sorted_by(strength)
   for at in 1..lines.size {
     pair = [Line { ..lines[at], number: 1 }, lines[at - 1]]
-    var sheet = Sheet()
-    classes = sheet.register(Style.of(pair.map(to_property)))
-    expect shown(parse_sheet(sheet.css()), classes, screen) == intended(pair, screen)
+    expect look_of(Style.of(pair.map(to_property)), screen) == intended(pair, screen)
   }
 }
 

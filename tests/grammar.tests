@@ -1,7 +1,7 @@
 // A browser drops a declaration whose value doesn't suit its property, and by then the one that it
 // overrode is gone. So this sets what the typed properties write beside CSS's own grammar.
 import atomcss { Property, Style }
-import ./reader { split_outside }
+import ./helpers/reader { split_outside }
 
 // Some of the forms that CSS accepts for each property. A + means that it can't be negative.
 table forms_of(property: Str) -> Str {

@@ -1,5 +1,5 @@
 import atomcss { Condition, Property, RawValue, Sheet, Slot, Style }
-import ./reader { parse_sheet }
+import ./helpers/reader { parse_sheet }
 
 test "elements share classes, and what was overridden gets no rule" {
   base = Style.of([:margin_y(:px(8))])

@@ -1,16 +1,14 @@
 // Worked examples of what a visitor sees, as the small browser reads it from the sheet's text.
 import atomcss { Condition, Property, RawValue, Sheet, Style }
-import ./browser { Screen, shown }
-import ./reader { parse_sheet }
+import ./helpers/browser { Screen }
+import ./helpers/looks { look_of }
 
 // These are raw, so that a test can read a color back by its name.
 fn color(name: RawValue) -> Property { :raw(:color, name) }
 fn background(name: RawValue) -> Property { :raw(:background_color, name) }
 
 fn shows(style: Style, property: Str, screen: Screen) -> Text? {
-  var sheet = Sheet()
-  classes = sheet.register(style)
-  try shown(parse_sheet(sheet.css()), classes, screen).get(property)
+  try look_of(style, screen).get(property)
 }
 
 const button = Style.of([
@@ -76,16 +74,12 @@ test "focus visible is the same condition with or without focus" {
   classes = sheet.register(all_sides.then(top)).words().map(class => Text(class))
   expect classes.size == 4
   expect classes.has(sheet.register(top))
-  expect shown(parse_sheet(sheet.css()), classes.join(" "), Screen {
-    focus: true,
-    focus_visible: true,
-  })
-    == Map.of_pairs([
-      ("margin-top", "2px"),
-      ("margin-right", "1px"),
-      ("margin-bottom", "1px"),
-      ("margin-left", "1px"),
-    ])
+  expect look_of(all_sides.then(top), Screen { focus: true, focus_visible: true }) == Map.of_pairs([
+    ("margin-top", "2px"),
+    ("margin-right", "1px"),
+    ("margin-bottom", "1px"),
+    ("margin-left", "1px"),
+  ])
 
   expect sheet.register(top.then(all_sides)) == sheet.register(all_sides)
 }

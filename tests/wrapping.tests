@@ -1,14 +1,9 @@
 // How lines break, as the small browser reads it from the sheet's text.
 import atomcss { Property, RawValue, Sheet, Style, TextWrap, WhiteSpace }
 import random
-import ./browser { Screen, longhands_of, shown }
-import ./reader { parse_sheet }
-
-fn look_of(style: Style, screen: Screen = Screen {}) -> Map<Text, Text> {
-  var sheet = Sheet()
-  classes = sheet.register(style)
-  shown(parse_sheet(sheet.css()), classes, screen)
-}
+import ./helpers/browser { Screen, longhands_of, shown }
+import ./helpers/looks { lines_in, look_of }
+import ./helpers/reader { parse_sheet }
 
 fn rules_of(properties: [Property]) -> Text {
   var sheet = Sheet()
@@ -88,18 +83,6 @@ test rules_of {
 }
 
 // Text wrap
-
-// Both of its longhands are inherited, so a style has to set both, or the parent's would show
-// through.
-pub fn lines_in(look: Map<Text, Text>) -> Str {
-  match (look.get("text-wrap-mode"), look.get("text-wrap-style")) {
-    (some("nowrap"), some(_)) => "unbroken"
-    (some("wrap"), some("auto")) => "ordinary"
-    (some("wrap"), some("balance")) => "balanced"
-    (some("wrap"), some("pretty")) => "pretty"
-    else => "inherited"
-  }
-}
 
 fn lines_of(style: Style, screen: Screen = Screen {}) -> Text { lines_in(look_of(style, screen)) }
 
