@@ -1,3 +1,5 @@
+import /tests/helpers/variant { Variant, sample_variants }
+
 fn margins(style: Style) -> Text {
   sides: List<Longhand> = [:margin_top, :margin_right, :margin_bottom, :margin_left]
   sides.map(side => Text(style.get(side) else "unset")).join(" ")
@@ -38,40 +40,9 @@ test "a shorthand meets its part under a variant" {
   expect whole.then(part).get(:margin_top, Condition { hover: true }) == "1px"
 }
 
-type Variant =
-  | hover
-  | focus
-  | focus_visible
-  | active
-  | checked
-  | disabled
-  | dark
-  | light
-  | reduced_motion
-  | from_width
-  | below_width
-
-fn Variant.around(self, properties: List<Property>) -> Style {
-  Style.of([
-    match self {
-      :hover => :hover(properties)
-      :focus => :focus(properties)
-      :focus_visible => :focus_visible(properties)
-      :active => :active(properties)
-      :checked => :checked(properties)
-      :disabled => :disabled(properties)
-      :dark => :dark(properties)
-      :light => :light(properties)
-      :reduced_motion => :reduced_motion(properties)
-      :from_width => :from_width(600, properties)
-      :below_width => :below_width(600, properties)
-    },
-  ])
-}
-
 test "order decides within a variant's list too" {
-  variant = each(Variant.all)
-  style = variant.around([:margin_left(:px(1)), :margin(:auto), :margin_right(:px(2))])
+  variant = each(sample_variants)
+  style = Style.of([variant.around([:margin_left(:px(1)), :margin(:auto), :margin_right(:px(2))])])
   expect style.declarations().map(part => part.value).join(" ") == "auto 2px auto auto"
 }
 
@@ -79,8 +50,8 @@ test "a variant around a list is the same as one around each of its properties" 
   variant: Variant,
   properties: List<Property>,
 ) {
-  expect variant.around(properties)
-    == Style.combine(properties.map(property => variant.around([property])))
+  expect Style.of([variant.around(properties)])
+    == Style.combine(properties.map(property => Style.of([variant.around([property])])))
 }
 
 test "a declaration doesn't override one under another condition" {
