@@ -1,5 +1,6 @@
 // What a style says of white-space and its two halves, white-space-collapse and text-wrap-mode.
 import atomcss { Condition, Declaration, Longhand, Property, RawValue, Sheet, Style }
+import ./helpers/white_space_values { usual_name, usual_names }
 
 // Makes a style in both ways, which have to agree.
 fn style_of(properties: [Property]) -> Style {
@@ -117,23 +118,6 @@ data Line { longhand: Longhand, value: Text }
 // A property, and the line that it leaves for each longhand that it sets.
 data Setting { property: Property, sets: List<(Longhand, Line)> }
 
-// Each white space that has a name, and its two halves.
-const named: List<(RawValue, RawValue, RawValue)> = [
-  ("normal", "collapse", "wrap"),
-  ("nowrap", "collapse", "nowrap"),
-  ("pre", "preserve", "nowrap"),
-  ("pre-wrap", "preserve", "wrap"),
-  ("pre-line", "preserve-breaks", "wrap"),
-  ("break-spaces", "break-spaces", "wrap"),
-  ("preserve-breaks nowrap", "preserve-breaks", "nowrap"),
-  ("break-spaces nowrap", "break-spaces", "nowrap"),
-  ("inherit", "inherit", "inherit"),
-  ("initial", "initial", "initial"),
-  ("unset", "unset", "unset"),
-  ("revert", "revert", "revert"),
-  ("revert-layer", "revert-layer", "revert-layer"),
-]
-
 fn own(longhand: Longhand, value: Str) -> (Longhand, Line) { (longhand, Line { longhand, value }) }
 
 fn split(take property: Property, collapsing: Str, wrapping: Str) -> Setting {
@@ -153,7 +137,7 @@ fn half(longhand: Longhand, value: RawValue) -> Setting {
 }
 
 fn settings() -> List<Setting> {
-  named.map(((name, collapsing, wrapping)) => split(whole(name), collapsing, wrapping)) + [
+  usual_names.map(name => split(whole(name.value), name.collapse, name.mode)) + [
     split(:white_space(:nowrap), "collapse", "nowrap"),
     split(whole("NOWRAP  preserve"), "preserve", "nowrap"),
     unsplit("var(--w)"),
@@ -215,8 +199,7 @@ fn Mix.white_space(self) -> Text? {
     return if first == second { first.value } else { none }
   }
 
-  halves = "{first.value}/{second.value}".lower_ascii()
-  Text((try named.first_where(row => "{row.1}/{row.2}" == halves)).0)
+  usual_name(first.value, second.value)
 }
 
 test "every lookup describes what's left, however it was set" {

@@ -4,6 +4,9 @@ import random
 import ./helpers/browser { Screen, longhands_of, shown }
 import ./helpers/looks { lines_in, look_of }
 import ./helpers/reader { parse_sheet }
+import ./helpers/white_space_values {
+  meaning_of, mistakes, other_spellings, split_only_by_a_browser, usual_name, usual_names,
+}
 
 fn rules_of(properties: [Property]) -> Text {
   var sheet = Sheet()
@@ -11,28 +14,8 @@ fn rules_of(properties: [Property]) -> Text {
   parse_sheet(sheet.css()).map(rule => "{rule.property}: {rule.value}").join("; ")
 }
 
-const split_values: List<RawValue> = [
-  "normal",
-  "nowrap",
-  "pre",
-  "PRE-Wrap",
-  "pre-line",
-  "break-spaces",
-  "collapse",
-  "wrap",
-  "preserve",
-  "preserve-breaks",
-  "preserve nowrap",
-  "nowrap preserve",
-  "break-spaces  nowrap",
-  "inherit",
-  "revert-layer",
-]
-
-// A browser ignores the last three.
-const whole_values: List<RawValue> = [
-  "var(--code)", "var(--poem)", "preserve-spaces", "pre nowrap", "wrap nowrap", "balance",
-]
+const split_values = (usual_names + other_spellings).map(meaning => meaning.value)
+const whole_values = split_only_by_a_browser.map(meaning => meaning.value) + mistakes
 
 test "a typed white_space is written as its halves, and looks as white-space does" {
   spacing = each(WhiteSpace.all)
@@ -44,22 +27,21 @@ test "a typed white_space is written as its halves, and looks as white-space doe
   expect style.get(:white_space) == keyword
 }
 
-test "a raw white_space looks as white-space does, and is only whole if it can't be split" {
-  value = each(split_values + whole_values)
-  style = Style.of([:raw(:white_space, value)])
-  expect look_of(style) == Map.of_pairs(longhands_of("white-space", value))
-  expect style.declarations().map(part => part.slot.longhand.css()).join(" ")
-    == if whole_values.has(value) { "white-space" } else { "white-space-collapse text-wrap-mode" }
-  expect style.get(:white_space) == (usual_name(value) else value)
+test "a raw white_space that can be split is written as its halves, and looks as white-space does" {
+  meaning = each(usual_names + other_spellings)
+  style = Style.of([:raw(:white_space, meaning.value)])
+  expect look_of(style) == Map.of_pairs(longhands_of("white-space", meaning.value))
+  expect style.declarations().map(part => part.slot.longhand)
+    == [:white_space_collapse, :text_wrap_mode]
+  expect style.get(:white_space) == try usual_name(meaning.collapse, meaning.mode)
 }
 
-table usual_name(value: Str) -> Text? {
-  "collapse" or "wrap"                   => "normal"
-  "preserve nowrap" or "nowrap preserve" => "pre"
-  "PRE-Wrap" or "preserve"               => "pre-wrap"
-  "preserve-breaks"                      => "pre-line"
-  "break-spaces  nowrap"                 => "break-spaces nowrap"
-  else                                   => none
+test "any other raw white_space is written whole, and looks as white-space does" {
+  value = each(whole_values)
+  style = Style.of([:raw(:white_space, value)])
+  expect look_of(style) == Map.of_pairs(longhands_of("white-space", value))
+  expect style.declarations().map(part => part.slot.longhand) == [:white_space]
+  expect style.get(:white_space) == value
 }
 
 test "a later white_space leaves nothing of an earlier one" {

@@ -1,6 +1,7 @@
 // A small browser. It reads only a sheet's rules and an element's class list, and never calls the
 // package.
 import ./reader { Rule, pseudo_class_parts }
+import ./white_space_values { meaning_of }
 
 // A disabled control can still be hovered and active.
 pub data Screen {
@@ -74,23 +75,6 @@ fn specificity(state: Str) -> Int {
 // A browser ignores a white-space that it doesn't understand.
 pub fn longhands_of(property: Str, value: Str) -> List<(Text, Text)> {
   if property != "white-space" { return [(property, value)] }
-  [collapse, mode] = white_space_means(value.lower_ascii()).words().list() else return []
-  [("white-space-collapse", collapse), ("text-wrap-mode", mode)]
-}
-
-// This follows CSS Text Level 4, on a page that has `--code: pre` and `--poem: pre-line`.
-table white_space_means(value: Str) -> Str {
-  "normal" or "collapse" or "wrap" => "collapse wrap"
-  "nowrap"                         => "collapse nowrap"
-  "pre" or "preserve nowrap" or "nowrap preserve" => "preserve nowrap"
-  "pre-wrap" or "preserve"         => "preserve wrap"
-  "pre-line" or "preserve-breaks"  => "preserve-breaks wrap"
-  "break-spaces"                   => "break-spaces wrap"
-  "break-spaces  nowrap"           => "break-spaces nowrap"
-  "preserve-spaces"                => "preserve-spaces wrap"
-  "inherit"                        => "inherit inherit"
-  "revert-layer"                   => "revert-layer revert-layer"
-  "var(--code)"                    => "preserve nowrap"
-  "var(--poem)"                    => "preserve-breaks wrap"
-  else                             => ""
+  meaning = meaning_of(value) else return []
+  [("white-space-collapse", meaning.collapse), ("text-wrap-mode", meaning.mode)]
 }
