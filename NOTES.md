@@ -20,8 +20,9 @@
 - A class name spells out its declaration, so it's the same in every sheet and run. It is never shortened or hashed, so a 200 KB data URL makes a name of about 480 KB. It has only lower-case letters, digits, `-` and `_`, and begins with `s`.
 - A raw value can't be blank, or have a backslash, `<`, or a character below U+0020. Outside quotes, it can't have `;`, braces, `!`, a comment or an unmatched bracket. So a data URL has to be quoted, and `grid-template-areas` goes on one line.
 - There are no logical properties, such as `margin-inline-start`, because the side that they override depends on the page's direction.
-- A lookup of `white_space` reads the halves' keywords in any case, and answers in lower case. So a raw `PRESERVE` and a raw `Nowrap` give `pre`.
+- `white_space` sets its two *halves*, `white_space_collapse` and `text_wrap_mode`, and so does a raw one that can be split. `text_wrap` sets both `text_wrap_mode` and `text_wrap_style`.
+- A lookup of `white_space` describes the halves that are left under that exact condition, however they were set. It ignores their case and answers in lower case, with one of the six typed keywords, `preserve-breaks nowrap`, `break-spaces nowrap`, or a CSS-wide keyword that both halves have. A whole value gives its own text until either half is overridden. Anything else gives none, as when a half isn't set.
 - While a whole `white_space` still sets a half, a lookup of that half gives the whole text, such as `var(--w)`.
-- A listed declaration that's under focus visible names focus too.
+- Focus visible is the same condition with or without focus, in a nesting and in a lookup. A listed declaration names both.
 - `:from_width(0, …)` is the same as no variant.
 - Variants can be nested to any depth that the stack allows. Hundreds of thousands of levels make a native program panic.

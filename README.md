@@ -1,8 +1,19 @@
 # atomcss
 
-Turns typed styles into shared CSS classes of one declaration each. You combine styles in order, and the last one wins, wherever its rules land in the sheet. You get a class list for each element, and one sheet with no repeated rules.
+atomcss is a Stet package for styling the HTML that a program writes. You describe styles in Stet, and it gives you a list of classes for each element and one style sheet for the page.
 
-Add the package to your program with `stet add DIR local/atomcss`, where DIR is this folder.
+In handwritten CSS, the order of the sheet decides between two classes that set the same thing. Here you combine styles in the order that you want, and the last one wins. Each class sets just one thing, so elements share classes and no rule is repeated.
+
+## Getting started
+Make a program and add the package to it. These commands expect the package to be in a folder named atomcss, inside the one that you start in.
+
+```sh
+stet new hello tool empty
+cd hello
+stet add ../atomcss local/atomcss
+```
+
+Put this in src/main.stet:
 
 ```stet
 import local/atomcss { Sheet, Style }
@@ -22,6 +33,11 @@ fn main() {
   Console.print(sheet.css())
 }
 ```
+
+A *style* is a list of *properties*, such as `:margin_y(:px(8))`, which sets the top and bottom margins. A *variant*, such as `:hover`, holds properties that only apply under a condition. `button.then(flush)` combines two styles, so the top margin of `flush` replaces that of `button`. `register` adds the result's rules to the sheet, and returns its classes.
+
+Now `stet run` prints the class list, and then the sheet:
+
 ```text
 s-margin_top-0px s-margin_bottom-8px sw600-font_size-2rem sh-color-_231d4ed8
 .s-margin_top-0px { margin-top: 0px }
@@ -32,36 +48,20 @@ s-margin_top-0px s-margin_bottom-8px sw600-font_size-2rem sh-color-_231d4ed8
 .sh-color-_231d4ed8:where(:hover:not(:disabled)) { color: #1d4ed8 }
 ```
 
-[demo/main.stet](demo/main.stet) writes a whole page and its sheet. Build it with `stet build demo/main.stet -o tmp/demo`, run `tmp/demo tmp/plans`, and open tmp/plans/index.html.
+Put the class list in your element's `class` attribute. When every element has been registered, save the sheet as a UTF-8 file and link to it from the page.
 
-| Call | What it does |
-|-|-|
-| `Style.of(properties)` | Makes a style. Where two properties overlap, the later one wins. |
-| `a.then(b)`, `Style.combine([a, b, c])` | Combines styles, so that the last one wins. |
-| `style.get(:margin_top)`, `style.declarations()` | Shows what's left after overrides. `get` takes a condition too, such as `Condition { hover: true, scheme: :dark }`. |
-| `a == b` | Says whether two styles have the same declarations. |
-| `sheet.register(style)` | Adds the style's rules, and returns the text for a `class` attribute. |
-| `sheet.merge(other)` | Adds the rules of a sheet that was filled separately. |
-| `sheet.css()`, `sheet.rules()` | Returns the sheet, as text or as declarations. |
-
-Give each element one class list, and each page one sheet. If you join two lists, or link two sheets, the browser's order decides again. Combine the styles or merge the sheets instead.
-
-Serve the sheet as UTF-8, in a file or in an HTML `<style>` element. Stet's `Html` only takes such an element through `markup.any_html`. Inside SVG or XHTML, escape it like any other text, since a raw value's `&quot;` would become a quote there.
-
-The sheet is standard CSS for current browsers, with no vendor prefixes. Some browsers may still want a prefix for `user-select`. Older ones ignore its rules for states, which use `:where`, its ranges such as `(width >= 600px)`, and the longhands that `white_space` and `text_wrap` are written as.
+[demo/main.stet](demo/main.stet) does that for a whole page. In the package's folder, run `stet run demo/main.stet -- tmp/plans`, and open tmp/plans/index.html.
 
 ## Properties
-[css/properties.stet](css/properties.stet) lists them. They have CSS's names, with underscores.
+Properties have CSS's names, with underscores, and [css/properties.stet](css/properties.stet) lists them. A *longhand*, such as `margin_top`, sets one thing. A *shorthand*, such as `margin`, `border` or `flex`, stands for several longhands, and a later property can override any of them. One longhand's value under one condition is a *declaration*, and each declaration gets a class.
 
-- **Shorthands** are `margin` and `padding` (with `_x` and `_y`), `border` (whole, by side, or by width, style or color), `border_radius`, `outline`, `inset`, `overflow`, `flex`, `gap`, `white_space` and `text_wrap`.
-- **Text wrap** is `:wrap`, `:nowrap`, `:balance` or `:pretty`, so `:text_wrap(:balance)` evens out a heading's lines. It sets `text_wrap_mode` and `text_wrap_style`, while `white_space` sets `white_space_collapse` and `text_wrap_mode`. So as in CSS, the later of the two decides whether lines wrap. A raw `white_space` is split too, unless only a browser can split it, as with `var(--spacing)`. Then it's written whole, and combines in the same way.
-- **Looking up `white_space`** describes its two *halves*, `white_space_collapse` and `text_wrap_mode`, as they're left under that exact condition, however they were set. So `:white_space(:nowrap)` and then `:text_wrap(:balance)` gives `normal`. The answer is one of the six typed keywords, `preserve-breaks nowrap`, `break-spaces nowrap`, or a CSS-wide keyword that both halves have, such as `inherit`. A whole value gives its own text until either half is overridden. Anything else gives none, as when a half isn't set.
-- **Values** are typed, so `:padding(:auto)` and `:padding(:px(-1))` don't compile. Numbers are decimals with up to four places, and `Number(n)` makes one from an Int. CSS's `none` is `none`, as in `:display(none)`. `:hex` always takes six digits, so `:hex(0xfff)` is the blue `#000fff`, and not white.
-- **Other values** go in `:raw(:width, "calc(100% - 2rem)")`, which takes any longhand in [css/longhands.stet](css/longhands.stet). Its text can't leave its declaration or be `!important`, but you have to see that it suits the property. If it doesn't, a browser ignores it, and the value that it overrode doesn't come back. Text that could leave is a compile error or a panic, so pass outside text through `RawValue.of`, which returns none for it. A raw value can still name any URL.
+Values are typed, so `:padding(:auto)` and `:padding(:px(-1))` don't compile. Numbers have up to four decimal places, and `Number(n)` makes one from an Int. CSS's `none` is Stet's `none`, as in `:display(none)`.
+
+For any other value, write its CSS, as in `:raw(:width, "calc(100% - 2rem)")`. That works for every longhand in [css/longhands.stet](css/longhands.stet). Text that could break out of its rule or be `!important` is a compile error or a panic. So pass text from outside through `RawValue.of`, which returns none for such text.
+
+`white_space` and `text_wrap` overlap, as they do in CSS, so the later of the two decides whether lines wrap. Only `white_space` decides what happens to spaces, and only `text_wrap` can even out the lines. It takes `:wrap`, `:nowrap`, `:balance` or `:pretty`, and each replaces all of an earlier one.
 
 ## Variants
-Each variant holds a list of properties, which apply only under its condition.
-
 | Variant | When it applies |
 |-|-|
 | `:hover`, `:active` | The element is pointed at, or pressed, and isn't disabled. One that can't be disabled, such as a link, gets both. |
@@ -70,9 +70,7 @@ Each variant holds a list of properties, which apply only under its condition.
 | `:reduced_motion` | The reader prefers less motion. |
 | `:from_width`, `:below_width` | The screen is at least that wide, or narrower. `:from_width(600, …)` includes 600px, and `:below_width(600, …)` doesn't. |
 
-For dark native controls, give the page's root `:dark([:raw(:color_scheme, "dark")])`.
-
-Variants can be nested in any order, and repeating one changes nothing. Focus visible nested with focus is the same as focus visible alone. Variants that never hold together set nothing: dark with light, disabled with hover or active, and widths that no screen fits.
+You can nest variants in any order, and repeating one changes nothing. Variants that never hold together set nothing. Those are dark with light, disabled with hover or active, and widths that no screen fits.
 
 The order of combining only decides between declarations under the same condition, so a later plain color leaves an earlier hover color in place. When different conditions hold at once, the first of these that tells them apart decides, and having it beats lacking it:
 
@@ -87,9 +85,26 @@ The order of combining only decides between declarations under the same conditio
 9. The larger `from_width`
 10. The smaller `below_width`, where any beats none
 
-So active alone beats hover and focus together. A hover color also beats a dark one, so nest `:hover` in `:dark` to give it a dark version.
+So active alone beats hover and focus together. A hover color also beats a dark one, so nest `:hover` in `:dark` to give it a dark version. For dark native controls, give the page's root `:dark([:raw(:color_scheme, "dark")])`.
 
-Every rule has the specificity of one class, whatever states it names. An element's inline style beats it, and so does a more specific selector in another sheet, such as `a:hover`.
+## Other calls
+| Call | What it does |
+|-|-|
+| `Style.combine([a, b, c])` | It combines several styles, so that the last one wins. |
+| `style.get(:margin_top)` | It looks up the value that's left after overrides. It can take a condition too, such as `Condition { hover: true }`. |
+| `style.declarations()`, `sheet.rules()` | These list the declarations of a style or a sheet. |
+| `a == b` | It says whether two styles have the same declarations. |
+| `sheet.merge(other)` | It adds the rules of a sheet that was filled separately. |
+
+## Limits
+- Give each element one class list, and each page one sheet. If you join two lists or link two sheets, the sheets' order decides again, so combine the styles or merge the sheets instead.
+- Every rule has the specificity of one class. An element's inline style beats it, and so does a more specific selector in another sheet, such as `a:hover`.
+- `:hex` always takes six digits, so `:hex(0xfff)` is the blue `#000fff`, and not white.
+- Nothing checks that a raw value suits its property. If it doesn't, a browser ignores it, and the value that it overrode doesn't come back. A raw value can also name any URL.
+- The sheet is for current browsers. It has no vendor prefixes, which some still want for `user-select`. Older browsers ignore its rules for states, for widths, and for `white_space` and `text_wrap`.
+- The sheet can go in an HTML `<style>` element, which Stet's `Html` only takes through `markup.any_html`. Inside SVG or XHTML, escape it like any other text, since a raw value's `&quot;` would become a quote there.
+
+[NOTES.md](NOTES.md) has the finer rules, such as what a raw value may hold and how `white_space` is looked up.
 
 ## In a web page's views
 The package has no support for the views of a Stet web page, and a view refuses a class list as its `class`. **Don't pass the whole list to `any_html_name`.** That compiles, but turns each space into `%20`, so the element silently loses every style. Convert each class separately, in your own program:
@@ -134,48 +149,38 @@ fn main() {
 Run `stet run tools/sheet.stet > site/atoms.css` whenever a style changes, and begin site/style.css with `@import "./atoms.css";`.
 
 ## What's proved
-The proofs are about the text that the package writes. That a browser reads it as it's meant is only tested, so where a rule below mentions a browser, it means a model of one.
+The proofs hold for every input. They are about the text that the package writes, so "a browser" here means a model of one.
 
-Combining:
-- For each longhand under each condition, `then` and `combine` keep the value from the last style that sets it. Nothing else is added or lost. `Style.of` does the same for a list of properties. Which longhands and values a property stands for is only tested, and so is that `white_space` is split as CSS says.
-- Every value that's left in a style gets a rule, and nothing else does. A whole `white-space` rule is only written for a value that can't be split, while it still sets a half.
-- After `a.then(b)`, all of `b`'s declarations are there, even where `a` had the same text. That a later half beats a whole rule in a browser is only tested.
-- Two styles are equal exactly when they have the same declarations, and equal styles give the same answer to every lookup.
+These hold of styles:
+- Each longhand under each condition keeps the last value that it was given, within a style and when styles are combined. Nothing else is added or lost.
+- Every value that's left gets a rule, and nothing else does. The later of two styles keeps all of its rules.
+- `get` gives the value that's left for a longhand. Any answer that it gives for `white_space` stands for the values that are left.
+- Two styles are equal exactly when they have the same declarations, and equal styles answer every lookup alike.
 
-Lookups:
-- `get` gives the value that's left for a longhand. Whatever it gives for `white_space` stands for the two halves that are left. Which name it gives them, and when it gives none, are only tested.
+These hold of conditions:
+- One condition nested in another holds just when both do, and never loses to the outer one. Nestings that hold in the same cases give the same condition.
+- A browser matches a rule's selector in just the states that its condition asks for. Pointing at a disabled element or pressing it changes no match.
+- When two conditions hold, the rule that wins by the list under [Variants](#variants) comes later in the sheet.
 
-Variants:
-- Nesting one condition in another gives a condition that holds just when both do, or none if they never hold together. The result never loses to the outer condition.
-- Two nestings that hold in the same cases give the same condition.
-- `get` gives the same answer for focus visible with or without focus.
-
-That each variant gives its properties the right nested condition, and keeps them in order, is only tested.
-
-Classes and the sheet:
-- Two declarations share a class exactly when their condition, longhand and value text are the same. That equal numbers and colors have the same text is only tested.
-- A class name needs no escaping, and has no capitals.
-- A class list has just the classes of its style's declarations, whatever else is in the sheet.
-- `rules` lists each declaration that was registered or merged, once, and no others.
-- `css` writes exactly those rules, in that order. Each has its own class, states, media query, longhand and value.
+These hold of classes and sheets:
+- Two declarations share a class exactly when their condition, longhand and text are the same. A class name has no capitals and needs no escaping.
+- A class list has just the classes of its style, whatever else is in the sheet.
+- The sheet has one rule for each declaration that was registered or merged, and no others. Each is written with its own class, states, media query, longhand and value.
 - The order of registration doesn't change the sheet's text, and other styles don't change the order of an element's rules.
-- A browser matches a rule's selector in just the states that its condition asks for. Pointing at a disabled element, or pressing it, doesn't change which selectors match. The model is in [css/selectors.stet](css/selectors.stet).
-- When two different conditions hold, the rule that wins by the list under [Variants](#variants) comes later in the sheet. That the selectors are equally specific, so that the later rule does win, is only tested.
 
-Text from outside:
-- A raw value that's accepted has no `<`. As a browser reads it, it can't end its declaration or rule, be `!important`, or leave a string, comment, URL or bracket open. The model, in [css/raw_values.stet](css/raw_values.stet), reads one value at a time. That good values are accepted is only tested.
-- A font's name can't end its quoted string, and is written with no `<`. That the string spells the name, and that a list of fonts is joined correctly, are only tested.
+These hold of text from outside:
+- A raw value that's accepted has no `<`. As a browser reads it on its own, it can't end its declaration or rule, be `!important`, or leave a string, comment, URL or bracket open.
+- A font's name can't end its quoted string, and is written with no `<`.
+
+A number's range and a raw value's text are checked at run time, unless the compiler can settle them.
 
 ## What's only tested
-No real browser is used, and the tests' lists of CSS's names and grammar were written by hand.
+No real browser is used, and the tests' lists of CSS's names and grammar were written by hand. [tests/README.md](tests/README.md) says where the tests are.
 
-- A small model of a browser reads the text of the sheets for random pages, and has to show what their authors wrote. It tries each combination of variants against the next in the list, and has to read back every declaration of a random style.
-- Each shorthand sets its parts, each variant keeps its properties in order, and no two longhands set the same thing, though a whole `white-space` meets its two parts. "The last style wins" rests on all three.
-- Random mixes of `text_wrap` and `white_space`, typed and raw, have to show what handwritten CSS would.
-- Every list of up to three from 31 settings of white space, its halves and text wrap has the declarations and lookups that a model gives it.
-- Every longhand and keyword is spelled as in CSS, and typed properties only write values that CSS accepts.
-- A caller can't put an unchecked value in a style or a sheet (test/misuse.sh).
-- The page under [In a web page's views](#in-a-web-pages-views) gives its heading both classes in a simulated tab, and is built with their rules (test/view.sh).
-- Size: test/large_site.stet makes two sheets, each of 50,000 elements and 150,000 rules, in about a second.
-
-A number's range and a raw value's text are checked at run time, unless the compiler can settle them. Nothing checks that a raw value suits its property.
+- Each property stands for the right longhands and values, and no two longhands overlap, apart from `white_space`. Each variant gives its properties the right condition, and keeps them in order. "The last style wins" rests on all of these.
+- A small model of a browser reads the sheets of random pages, and shows what their authors meant. It weighs selectors as CSS does, and is the only check that the later rule does win.
+- Mixes of `white_space` and `text_wrap` look as they would in handwritten CSS. A lookup of `white_space` gives the usual name, and gives none only when it should.
+- Longhands and keywords are spelled as in CSS, and CSS accepts every typed value. Equal numbers and colors are written alike, and fonts' names and lists are written correctly.
+- Good raw values are accepted, and a caller can't put an unchecked value in a style or a sheet.
+- The program under [Getting started](#getting-started) prints what's shown there. The view's heading gets its classes in a simulated tab, and its page is built with their rules.
+- Two sheets, each of 50,000 elements and 150,000 rules, come out right. Making them takes about a second.

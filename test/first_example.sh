@@ -1,5 +1,5 @@
 #!/bin/sh
-# Runs the first example in README.md in a new program, and expects what README.md shows under it.
+# Follows "Getting started" in README.md, and expects the output that it shows.
 set -eu
 package=$(pwd)
 folder=$(mktemp -d)
@@ -11,9 +11,9 @@ first_block() {
     "$package/README.md"
 }
 
-stet new "$folder/hello" tool empty
-cd "$folder/hello"
-stet add "$package" local/atomcss
+cd "$folder"
+ln -s "$package" atomcss
+eval "$(first_block sh)"
 
 first_block stet > src/main.stet
 stet run > "$folder/printed"
